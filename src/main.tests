@@ -1,0 +1,76 @@
+// These tests run the real main on a simulated network, disk and clock.
+import tasks
+import server/scenarios { checkpoint, power_loss, send_sigterm, start, write_bytes }
+
+with scenarios
+
+fn with_server(scenario: fn()) {
+  scenarios.run(main, settings: ["--listen", "127.0.0.1:8090"], scenario)
+}
+
+// Sends a line on the named connection, which stays open, and returns all that arrives.
+fn send(connection: Str, line: Str) -> Text {
+  write_bytes(connection, "{line}\n", 1s).bytes().utf8_lossy()
+}
+
+// Returns the last line of the reply, leaving out news.
+fn ask(connection: Str, line: Str) -> Text {
+  send(connection, line).lines().last_where(each => not each.starts_with("* ")) else ""
+}
+
+// Joins on a connection of the same name, and returns the line that signs in again.
+fn join(name: Str) -> Text {
+  reply = send(name, "join {name}")
+  (_, rest) = reply.cut_text("way back in: ")
+  (rest else panic("{name} didn't join")).lines()[0]
+}
+
+test "a trader's key works after a power failure, and no other key does" {
+  with_server(() => {
+    login = join("ann")
+    bobs_key = join("bob").cut_last(' ').1 else ""
+    power_loss()
+    start([])
+    expect ask("again", login).starts_with("OK Welcome, ann. You have 3,000 coins.")
+
+    reply = write_bytes("thief", "login ann {bobs_key}\n", 1s)
+    expect reply.bytes().ends_with("NO That name and key don't match. Goodbye.\n")
+    expect reply.is_closed()
+  })
+}
+
+test "a name is plain letters and digits, in either case" {
+  with_server(() => {
+    for name in ["*", "a\u{1b}b", "é", "a".repeat(17)] {
+      expect ask("a", "join {name}") == "NO A name is 1 to 16 letters or digits."
+    }
+
+    expect ask("a", "JOIN Ann\r").starts_with("OK Welcome, ann.")
+    expect ask("b", "join ann") == "NO That name is taken."
+  })
+}
+
+test "when several ask for one name at once, one gets it" {
+  with_server(() => {
+    replies = simulate(only: [], () => tasks.map_index(3, i => ask("client-{i}", "join ann")))
+    expect replies.count(reply => reply.starts_with("OK")) == 1
+    expect replies.count(reply => reply == "NO That name is taken.") == 2
+  })
+}
+
+test "a stranger's line that isn't a command closes the connection" {
+  with_server(() => {
+    expect write_bytes("stranger", "HELLO\njoin ann\n", 1s).is_closed()
+    expect ask("ann", "join ann").starts_with("OK")
+  })
+}
+
+test "a shutdown doesn't wait for an idle client" {
+  with_server(() => {
+    _ = join("ann")
+    since = checkpoint()
+    send_sigterm()
+    expect since.exit_codes() == [0]
+    expect checkpoint().at - since.at < 1000
+  })
+}

@@ -1,0 +1,12 @@
+// The names and amounts that the whole market uses. Each one's range is part of its type, so it's
+// checked once, where it's read from a player or from the disk.
+
+pub type Coins = Int where 0 <= it
+pub type Name = Text where is_name(it)
+
+// Everyone sees a name, so it mustn't be able to pass for anything else.
+fn is_name(text: Str) -> Bool {
+  1 <= text.size <= 16 and text.bytes.all(c => c is 'a'..='z' | '0'..='9')
+}
+
+pub fn coins_text(coins: Int) -> Text { coins.with_noun("coin", "coins") }
