@@ -1,6 +1,11 @@
 // The names and amounts that the whole market uses. Each one's range is part of its type, so it's
 // checked once, where it's read from a player or from the disk.
 
+pub const smallest_box = 2
+pub const largest_box = 12
+
+pub type BoxSize = Int where smallest_box <= it <= largest_box
+pub type CartId = Int
 pub type Coins = Int where 0 <= it
 pub type Name = Text where is_name(it)
 
