@@ -1,0 +1,104 @@
+// Works out which totals a cart could hold, as far as one trader knows.
+import ./cart { Cart, Clue }
+import ./terms { Name }
+
+// What it means for a total to be consistent with a trader's clues.
+pub spec fn could_hold(cart: Cart, name: Name, total: Int) -> Bool {
+  claim if result { cart.fewest <= total <= cart.most }
+
+  (every clue in cart.clues_of(name) { total % clue.box == clue.left_over }) and match cart.origin {
+    :farm => cart.fewest <= total <= cart.most
+    :combined(first, second) => any share: Int {
+      could_hold(first, name, share) and could_hold(second, name, total - share)
+    }
+  }
+}
+
+pub fn totals(cart: Cart, name: Name) -> List<Int> {
+  // **Notebooks.** It lists exactly the totals that are consistent with this trader's clues.
+  claim every total: Int { result.has(total) == could_hold(cart, name, total) }
+  claim every i in 1..result.size { result[i - 1] < result[i] }
+
+  is_reachable = match cart.origin {
+    :farm => List.filled(cart.most + 1, true)
+    :combined(first, second) => mark_sums(totals(first, name), totals(second, name), cart.most)
+  }
+
+  clues = cart.clues_of(name)
+  var possible = List<Int>()
+  for total in cart.fewest..cart.most + 1 {
+    invariant every listed: Int {
+      possible.has(listed) == (listed < total and could_hold(cart, name, listed))
+    }
+
+    invariant every i in 1..possible.size { possible[i - 1] < possible[i] }
+
+    if is_reachable[total] and clues.all(clue => total % clue.box == clue.left_over) {
+      possible.push(total)
+    }
+  }
+
+  possible
+}
+
+// Marks each number up to `most` that's one of `firsts` plus one of `seconds`.
+fn mark_sums(firsts: [Int], seconds: [Int], most: cart.Eggs) -> List<Bool> {
+  claim result.size == most + 1
+  claim every sum in 0..most + 1 {
+    result[sum] == any first in firsts { seconds.has(sum - first) }
+  }
+
+  var is_sum = List.filled(most + 1, false)
+  for done, first in firsts {
+    invariant is_sum.size == most + 1
+    invariant every sum in 0..most + 1 {
+      is_sum[sum] == any earlier in firsts[..done] { seconds.has(sum - earlier) }
+    }
+
+    spec before = is_sum
+    for at, second in seconds {
+      invariant is_sum.size == most + 1
+      invariant every sum in 0..most + 1 {
+        is_sum[sum] == (before[sum] or seconds[..at].has(sum - first))
+      }
+
+      is_sum[first + second] = true
+    }
+  }
+
+  is_sum
+}
+
+// A notebook never rules out what's really in the cart.
+pub proof fn true_count_is_listed(cart: Cart, name: Name) {
+  claim could_hold(cart, name, cart.count())
+
+  if cart.origin is :combined(first, second) {
+    true_count_is_listed(first, name)
+    true_count_is_listed(second, name)
+  }
+}
+
+// True if two carts differ only in their counts and in other traders' clues.
+pub spec fn look_alike(a: Cart, b: Cart, name: Name) -> Bool {
+  a.fewest == b.fewest
+    and a.most == b.most
+    and a.clues_of(name) == b.clues_of(name)
+    and match (a.origin, b.origin) {
+      (:farm, :farm) => true
+      (:combined(a1, a2), :combined(b1, b2)) =>
+        look_alike(a1, b1, name) and look_alike(a2, b2, name)
+      else => false
+    }
+}
+
+// **Privacy.** Neither the count nor anyone else's clues make any difference to a notebook.
+pub proof fn uses_only_own_clues(a: Cart, b: Cart, name: Name) {
+  require look_alike(a, b, name)
+  claim every total: Int { could_hold(a, name, total) == could_hold(b, name, total) }
+
+  if a.origin is :combined(a1, a2) and b.origin is :combined(b1, b2) {
+    uses_only_own_clues(a1, b1, name)
+    uses_only_own_clues(a2, b2, name)
+  }
+}
