@@ -1,4 +1,4 @@
-// eggs --listen HOST:PORT [--data DIR]
+// eggs --listen HOST:PORT [--data DIR] [--pace SECONDS]
 //
 // One Egg Left Over, an egg market that players reach with a line-by-line client.
 import cli
@@ -6,13 +6,33 @@ import net
 import system
 import tasks
 import server/listener
+import server/rules
 import server/saved_state
+import ./day
 import ./state { database }
 import ./talk
+
+type Pace = Int where 1 <= it <= 86_400
 
 data Options is cli.Cli {
   listen: net.Address,  // where players connect
   data: cli.File?,      // the folder that holds the market (data by default)
+  pace: Pace = 45,      // the seconds between one cart and the next
+}
+
+fn keep_time(pace: Duration) {
+  loop {
+    if day.has_work(database.state(), Clock.now()) {
+      database.change(
+        rules.no_caller(),
+        (state, tx) => day.advance(edit state, tx.now, pace),
+      ) catch e {
+        Log.line("can't move the carts on, and will try again: {e}")
+      }
+    }
+
+    if tasks.sleep(1s) is not :woke { return }
+  }
 }
 
 fn run_listener(options: Options) {
@@ -23,6 +43,7 @@ fn run_listener(options: Options) {
     port => Console.line("listening on {options.listen.line_with_port(port)}"),
     connection => talk.handle_connection(edit connection),
     talk.send_goodbye,
+    background: () => keep_time(Duration.from_seconds(options.pace)),
   )
   if not has_listened { tasks.quit(1) }
 }

@@ -1,6 +1,6 @@
 // These tests run the real main on a simulated network, disk and clock.
 import tasks
-import server/scenarios { checkpoint, power_loss, send_sigterm, start, write_bytes }
+import server/scenarios { checkpoint, power_loss, send_sigterm, start, wait, write_bytes }
 
 with scenarios
 
@@ -72,5 +72,43 @@ test "a shutdown doesn't wait for an idle client" {
     send_sigterm()
     expect since.exit_codes() == [0]
     expect checkpoint().at - since.at < 1000
+  })
+}
+
+// Returns the cells of the rows under a listing's heading.
+fn rows(connection: Str, line: Str) -> List<List<Text>> {
+  listing = send(connection, line).lines().filter(each => not each.starts_with("* "))
+  listing[1..listing.size - 1].map(row => row.words().map(word => "{word}"))
+}
+
+test "carts leave and arrive, and a trader who only listens hears of it" {
+  with_server(() => {
+    _ = join("ann")
+    expect rows("ann", "market").map(row => row[0]) == ["1", "2", "3", "4", "5"]
+
+    wait(46s)
+    heard = send("ann", "").lines()
+    expect heard.size == 2
+    expect heard[0].starts_with("* Cart 1 leaves unsold. It held ")
+    expect heard[1].starts_with("* Cart 6 rolls in")
+    expect rows("ann", "market").map(row => row[0]) == ["2", "3", "4", "5", "6"]
+
+    wait(6m)
+    expect ask("ann", "dance") == "NO There's no such command. Try `help`."
+    expect write_bytes("ann", "quit\n", 1s).is_closed()
+  })
+}
+
+test "a flood of commands is slowed down, and all are answered" {
+  with_server(() => {
+    _ = join("ann")
+    since = checkpoint()
+    flood = "dance\n".repeat(200)
+    reply = scenarios.write_bytes_until("ann", flood, 20s, so_far => {
+      so_far.bytes().utf8_lossy().count("NO ") == 200
+    })
+
+    expect reply.bytes().utf8_lossy().count("NO ") == 200
+    expect checkpoint().at - since.at >= 4_900
   })
 }

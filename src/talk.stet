@@ -1,10 +1,17 @@
 // Handles one connection.
 import net
+import rate_limit
+import tasks
 import server/listener
+import ./commands
 import ./door
+import ./protocol
 import ./state { database }
-import ./terms { coins_text }
+import ./terms { coins_text, Name }
 import ./traders
+
+// A client that sends commands faster than this is slowed down.
+const command_rate = rate_limit.BucketLimit { n: 20, per: 1s, burst: 100 }
 
 pub const options: listener.Options = listener.Options {
   idle_timeout: 5m,
@@ -15,7 +22,51 @@ pub const options: listener.Options = listener.Options {
 pub fn handle_connection(edit connection: listener.Connection) {
   name = door.admit(edit connection) else return
   coins = traders.purse(database.state(), name)
-  connection.send("OK Welcome, {name}. You have {coins_text(coins)}.\n")
+  connection.send("OK Welcome, {name}. You have {coins_text(coins)}. Try `market` or `help`.\n")
+
+  connection.idle_timeout = forever  // A trader may only listen.
+  connection.read_timeout = 5m
+  var heard = database.state().news.latest()
+  var allowance = rate_limit.Bucket.full(command_rate, Clock.monotonic())
+  loop {
+    line = next_line(edit connection, name, edit heard)
+    while allowance.try_take(command_rate, Clock.monotonic()) is :wait(delay) {
+      connection.flush()
+      if tasks.sleep(delay) is not :woke { return }
+    }
+
+    if line.is_blank() { continue }
+    reply = respond(line) catch refusal { "NO {refusal.message()}" }
+    connection.send("{reply else return connection.send("OK Goodbye.\n")}\n")
+  }
+}
+
+// Waits for the trader's next line, and passes on the news meanwhile.
+fn next_line(edit connection: listener.Connection, name: Name, edit heard: Int) -> Text {
+  loop {
+    saved = database.state()
+    lines = saved.news.since(heard, name)
+    latest = saved.news.latest()
+    heard = latest
+    connection.send(lines)
+
+    watch = database.watch(state => state.news.latest() > latest) catch _ {
+      fail listener.EndReason.aborted
+    }
+
+    connection.mark_idle()
+    line =
+      connection.read_line_or(door.max_line_size, watch.key, () => watch.is_due()) else continue
+    return line.utf8_lossy().lower_ascii()
+  }
+}
+
+// Returns none if the trader wants to leave.
+fn respond(line: Str) -> Text? {
+  match protocol.parse(line) {
+    :query(query) => commands.look(database.state(), Clock.now(), query)
+    :quit => none
+  }
 }
 
 pub fn send_goodbye(socket: net.Conn, reason: listener.EndReason) {

@@ -1,0 +1,51 @@
+// What happens in the market as time passes.
+import ./auction { Auction }
+import ./cart { Cart, FarmEggs }
+import ./state { State }
+import ./terms { CartId }
+
+const carts_on_sale = 5
+
+// A cart's range starts between `smallest` and twice that.
+table Load | smallest: Int {
+  basket   | 25
+  barrow   | 70
+  wagon    | 160
+}
+
+pub fn has_work(state: State, now: Moment) -> Bool {
+  state.auctions.size() < carts_on_sale
+    or state.auctions.all().values().any(auction => not auction.is_open(now))
+}
+
+// Sends off the carts whose time is up, and rolls in new ones. They leave `pace` apart.
+pub fn advance(edit state: State, now: Moment, pace: Duration) {
+  close_auctions(edit state, now)
+  while state.auctions.size() < carts_on_sale {
+    last = state.auctions.all().values().map(auction => auction.closes).max() else now
+    roll_in(edit state, random_cart(state.new_cart_id()), last + pace)
+  }
+}
+
+fn random_cart(id: CartId) -> Cart {
+  smallest = Load.all[Random.below(Load.all.size)].smallest
+  fewest = smallest + Random.below(smallest)
+  most = fewest + smallest + Random.below(smallest)
+  eggs = fewest + Random.below(most - fewest + 1)
+  Cart.from_farm(id, FarmEggs(fewest), FarmEggs(most), FarmEggs(eggs))
+}
+
+pub fn roll_in(edit state: State, cart: Cart, closes: Moment) {
+  state.carts.insert(cart.id, cart)
+  state.auctions.insert(cart.id, Auction(closes))
+  state.news.announce("Cart {cart.id} rolls in, with {cart.fewest} to {cart.most} eggs.")
+}
+
+pub fn close_auctions(edit state: State, now: Moment) {
+  for (id, auction) in state.auctions.all().to_list() {
+    if auction.is_open(now) { continue }
+    state.auctions.remove(id)
+    eggs = state.remove_cart(id).uncover()
+    state.news.announce("Cart {id} leaves unsold. It held {eggs} eggs.")
+  }
+}
