@@ -1,11 +1,23 @@
 // Carries out a signed-in trader's requests, and returns the replies. Nothing here waits.
-import ./protocol { Query }
+import ./clues
+import ./protocol { Command, Query }
 import ./state { State }
+import ./terms { Name }
 import ./views
 
-pub fn look(state: State, now: Moment, query: Query) -> Text {
+pub fn look(state: State, now: Moment, name: Name, query: Query) -> Text {
   match query {
     :help => protocol.help()
     :market => views.market(state, now)
+    :notebook => views.whole_notebook(state, name)
+    :notebook_page(id) => views.notebook_page(state, name, id)
+  }
+}
+
+// The State is a draft, which is dropped if the command is refused. So a command doesn't have to
+// undo its earlier edits.
+pub fn run(edit state: State, _now: Moment, name: Name, command: Command) -> Text {
+  match command {
+    :pack(id, box) => clues.pack(edit state, name, id, box)
   }
 }

@@ -112,3 +112,28 @@ test "a flood of commands is slowed down, and all are answered" {
     expect checkpoint().at - since.at >= 4_900
   })
 }
+
+// Returns the totals that a notebook lists for a cart.
+fn totals(name: Str, cart: Int) -> Text {
+  (_, listed) = send(name, "notebook {cart}").cut_text(" possible ")
+  listed else panic("there's no such page")
+}
+
+test "clues are private, and are kept through a power failure" {
+  with_server(() => {
+    login = join("ann")
+    _ = join("bob")
+    untouched = totals("bob", 5)
+    for box in [7, 9, 11] { expect ask("ann", "pack 5 {box}").starts_with("OK") }
+
+    solved = totals("ann", 5)
+    expect solved.starts_with("total: ")
+    expect send("bob", "") == ""
+    expect totals("bob", 5) == untouched
+
+    power_loss()
+    start([])
+    expect ask("again", login).starts_with("OK Welcome, ann. You have 2,946 coins.")
+    expect totals("again", 5) == solved
+  })
+}

@@ -1,12 +1,16 @@
 // Reads the lines that a signed-in trader sends.
 import ./refusal { Refusal }
+import ./terms { BoxSize, CartId }
 
-pub type Query = help | market
-pub type Request = query(Query) | quit
+pub type Query = help | market | notebook | notebook_page(CartId)
+pub type Command = pack(CartId, BoxSize)
+pub type Request = query(Query) | command(Command) | quit
 
 // Each command's form, and what it does.
 const commands: List<(Text, Text)> = [
   ("market", "see the carts on sale"),
+  ("pack CART BOX", "learn what boxes of 2 to 12 leave over, for twice the size in coins"),
+  ("notebook [CART]", "see your clues, and the totals that are still possible"),
   ("help", "see this again"),
   ("quit", "leave, keeping all that you have"),
 ]
@@ -20,17 +24,26 @@ pub fn help() -> Text {
 
 pub fn parse(line: Str) -> Request {
   words = line.words().list()
+  (form, _) = commands.first_where(((form, _)) => form.words().first() == words.first())
+    else fail Refusal.unknown_command
+  parse_words(words) else fail Refusal.usage(form)
+}
+
+fn parse_words(words: [Str]) -> Request? {
   match words {
-    ["help"] => :query(:help)
     ["market"] => :query(:market)
+    ["pack", cart, box] => :command(:pack(try number(cart), try box_size(box)))
+    ["notebook"] => :query(:notebook)
+    ["notebook", cart] => :query(:notebook_page(try number(cart)))
+    ["help"] => :query(:help)
     ["quit"] => :quit
-    else => {
-      (form, _) = commands.first_where(((form, _)) => form.words().first() == words.first())
-        else fail Refusal.unknown_command
-      fail Refusal.usage(form)
-    }
+    else => none
   }
 }
+
+fn number(word: Str) -> Size? { Size.of(try word.to_int()) }
+
+fn box_size(word: Str) -> BoxSize? { BoxSize.of(try number(word)) else fail Refusal.no_such_box }
 
 expect parse("dance") fails Refusal.unknown_command
 expect parse("market now") fails Refusal.usage("market")

@@ -15,6 +15,9 @@ pub type State {
   pub carts: store.Table<CartId, Cart> = store.Table(),
   pub auctions: store.Table<CartId, Auction> = store.Table(),
   pub news: News = News.new(),
+  // What the packers, farmers and buyers have taken in, less what they've paid out. It's one row
+  // and not a field, since editing a field would wake every connection.
+  town: store.Table<Text, Int> = store.Table(),
   last_cart_id: CartId = 0,
 }
 
@@ -23,7 +26,12 @@ pub State is store.Tables
 pub const database = saved_state.Database<State>.new()
 
 pub State is saved_state.Stored {
-  fn rules(_before: State, _after: State, edit _tx: saved_state.Tx) {}
+  // This runs after every change, and nothing is saved if a rule is broken.
+  fn rules(before: State, after: State, edit tx: saved_state.Tx) {
+    new_coins = after.traders.total_change(before.traders, trader => trader.coins)
+      + after.town.total_change(before.town, coins => coins)
+    tx.guard_rule("every coin comes from somewhere", new_coins == 0)
+  }
 }
 
 pub fn State.new() -> State { State {} }
@@ -42,4 +50,8 @@ pub fn State.remove_cart(edit self, id: CartId) -> Cart {
   cart = @cart(id)
   @carts.remove(id)
   cart
+}
+
+pub fn State.add_to_town(edit self, coins: Int) {
+  @town.put("coins", (@town.get("coins") else 0) + coins)
 }

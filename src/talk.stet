@@ -1,11 +1,14 @@
 // Handles one connection.
+import error
 import net
 import rate_limit
 import tasks
 import server/listener
+import server/rules
 import ./commands
 import ./door
 import ./protocol
+import ./refusal { Refusal }
 import ./state { database }
 import ./terms { coins_text, Name }
 import ./traders
@@ -36,8 +39,15 @@ pub fn handle_connection(edit connection: listener.Connection) {
     }
 
     if line.is_blank() { continue }
-    reply = respond(line) catch refusal { "NO {refusal.message()}" }
-    connection.send("{reply else return connection.send("OK Goodbye.\n")}\n")
+    reply = respond(name, line) catch e {
+      match e {
+        Refusal(refusal) => "NO {refusal.message()}"
+        error.Error(failure) => door.report_unsaved(failure)
+      }
+    }
+
+    text = reply else return connection.send("OK Goodbye.\n")
+    connection.send("{text}\n")
   }
 }
 
@@ -61,10 +71,14 @@ fn next_line(edit connection: listener.Connection, name: Name, edit heard: Int) 
   }
 }
 
-// Returns none if the trader wants to leave.
-fn respond(line: Str) -> Text? {
+// Returns none if the trader wants to leave. A command gets its reply only once it's on disk.
+fn respond(name: Name, line: Str) -> Text? {
   match protocol.parse(line) {
-    :query(query) => commands.look(database.state(), Clock.now(), query)
+    :query(query) => commands.look(database.state(), Clock.now(), name, query)
+    :command(command) => database.change(
+      rules.no_caller(),
+      (state, tx) => commands.run(edit state, tx.now, name, command),
+    )
     :quit => none
   }
 }

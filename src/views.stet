@@ -1,6 +1,12 @@
 // The commands that only look.
 import unicode
+import ./cart { Cart, Clue }
+import ./notebook
+import ./refusal { Refusal }
 import ./state { State }
+import ./terms { CartId, Name }
+
+const line_width = 80
 
 fn time_left(now: Moment, end: Moment) -> Text {
   seconds = max((end - now).ms().ceil_div(1_000), 0)
@@ -16,3 +22,53 @@ pub fn market(state: State, now: Moment) -> Text {
 
   "{unicode.format_table(rows, [])}OK"
 }
+
+// ## The notebook
+
+pub fn whole_notebook(state: State, name: Name) -> Text {
+  pages = state.auctions.all().keys().map(id => page(state.cart(id), name))
+  "{pages.join("")}OK"
+}
+
+pub fn notebook_page(state: State, name: Name, id: CartId) -> Text {
+  cart = state.carts.get(id) else fail Refusal.no_such_cart
+  "{page(cart, name)}OK"
+}
+
+fn page(cart: Cart, name: Name) -> Text {
+  heading = "Cart {cart.id}, {cart.fewest} to {cart.most} eggs, on sale"
+  "{heading}\n{clue_lines(cart, name)}{possible_totals(cart, name)}"
+}
+
+pub fn clue_text(clue: Clue) -> Text { "boxes of {clue.box} leave {clue.left_over}" }
+
+fn clue_lines(cart: Cart, name: Name) -> Text {
+  clues = cart.clues_of(name)
+  if clues.is_empty() { return "" }
+  "  cart {cart.id}: {clues.map(clue => clue_text(clue)).join(", ")}\n"
+}
+
+pub fn possible_totals(cart: Cart, name: Name) -> Text {
+  totals = notebook.totals(cart, name)
+  var text = "", line = "  {totals.size.with_noun("possible total", "possible totals")}:"
+  for run in runs(totals) {
+    if line.size + 1 + run.size > line_width { text.add("{replace(edit line, "   ")}\n") }
+    line.add(" {run}")
+  }
+
+  "{text}{line}\n"
+}
+
+// Writes rising numbers with each unbroken run shortened, as in 20-79.
+fn runs(numbers: [Int]) -> List<Text> {
+  var written = List<Text>(), start = 0
+  for at, number in numbers {
+    if numbers.get(at + 1) == number + 1 { continue }
+    written.push(if start == at { "{number}" } else { "{numbers[start]}-{number}" })
+    start = at + 1
+  }
+
+  written
+}
+
+expect runs([1, 3, 4, 5, 7, 9, 10]) == ["1", "3-5", "7", "9-10"]
