@@ -1,4 +1,5 @@
 // Carries out a signed-in trader's requests, and returns the replies. Nothing here waits.
+import ./bidding
 import ./clues
 import ./protocol { Command, Query }
 import ./state { State }
@@ -8,7 +9,7 @@ import ./views
 pub fn look(state: State, now: Moment, name: Name, query: Query) -> Text {
   match query {
     :help => protocol.help()
-    :market => views.market(state, now)
+    :market => views.market(state, now, name)
     :notebook => views.whole_notebook(state, name)
     :notebook_page(id) => views.notebook_page(state, name, id)
   }
@@ -16,8 +17,10 @@ pub fn look(state: State, now: Moment, name: Name, query: Query) -> Text {
 
 // The State is a draft, which is dropped if the command is refused. So a command doesn't have to
 // undo its earlier edits.
-pub fn run(edit state: State, _now: Moment, name: Name, command: Command) -> Text {
+pub fn run(edit state: State, now: Moment, name: Name, command: Command) -> Text {
   match command {
     :pack(id, box) => clues.pack(edit state, name, id, box)
+    :bid(id, coins) => bidding.bid(edit state, now, name, id, coins)
+    :retract(id) => bidding.retract(edit state, now, name, id)
   }
 }

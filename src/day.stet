@@ -1,5 +1,6 @@
 // What happens in the market as time passes.
 import ./auction { Auction }
+import ./bidding
 import ./cart { Cart, FarmEggs }
 import ./state { State }
 import ./terms { CartId }
@@ -36,16 +37,15 @@ fn random_cart(id: CartId) -> Cart {
 }
 
 pub fn roll_in(edit state: State, cart: Cart, closes: Moment) {
+  // The grocer's price for the middle of the range, so buying blind gains nothing on average.
+  reserve = terms.grocer_price * (cart.fewest + cart.most) / 2
   state.carts.insert(cart.id, cart)
-  state.auctions.insert(cart.id, Auction(closes))
+  state.auctions.insert(cart.id, Auction(closes, reserve))
   state.news.announce("Cart {cart.id} rolls in, with {cart.fewest} to {cart.most} eggs.")
 }
 
 pub fn close_auctions(edit state: State, now: Moment) {
   for (id, auction) in state.auctions.all().to_list() {
-    if auction.is_open(now) { continue }
-    state.auctions.remove(id)
-    eggs = state.remove_cart(id).uncover()
-    state.news.announce("Cart {id} leaves unsold. It held {eggs} eggs.")
+    if not auction.is_open(now) { bidding.settle(edit state, id, auction) }
   }
 }

@@ -44,12 +44,24 @@ pub fn Game.say(edit self, name: Name, line: Str) -> Text {
   }
 }
 
+// Lets time pass without any new arrivals, and returns the news.
+pub fn Game.wait(edit self, time: Duration) -> Text {
+  heard = @state.news.latest()
+  @now += time
+  var draft = copy @state
+  day.close_auctions(edit draft, @now)
+  @save(draft)
+  @state.news.since(heard, "ann")
+}
+
 fn Game.save(edit self, take draft: State) {
   if broken_rule(@state, draft) is some(rule) { panic("a change broke a rule: {rule}") }
   @state = draft
 }
 
 pub fn Game.purse(self, name: Name) -> Int { traders.purse(@state, name) }
+
+pub fn Game.purses(self) -> List<Int> { [@purse("ann"), @purse("bob"), @purse("cy")] }
 
 pub fn broken_rule(before: State, after: State) -> Text? {
   var tx = saved_state.fake_tx("", Moment.epoch())

@@ -137,3 +137,46 @@ test "clues are private, and are kept through a power failure" {
     expect totals("again", 5) == solved
   })
 }
+
+test "a trader who bids on two connections at once can't spend the same coins twice" {
+  with_server(() => {
+    login = join("ann")
+    _ = send("also-ann", login)
+    replies = simulate(only: [], () => {
+      tasks.map([("ann", 1), ("also-ann", 2)], ((client, cart)) => ask(client, "bid {cart} 2000"))
+    })
+
+    expect replies.count(reply => reply.starts_with("OK")) == 1
+    expect replies.has("NO You need 2,000 coins for that.")
+  })
+}
+
+test "whatever fails, a bid is kept with its coins or not at all, and a confirmed one is kept" {
+  with_server(() => {
+    login = join("ann")
+    reply = simulate(() => ask("ann", "bid 5 2500"))
+
+    _ = send("again", login)
+    bid = rows("again", "market").first_where(row => row[0] == "5")?.last()
+    purse = ask("again", "market")
+    was_saved = bid == "2500" and purse == "OK You have 500 coins."
+    was_dropped = bid == "-" and purse == "OK You have 3,000 coins."
+    expect (was_saved and not reply.starts_with("NO"))
+      or (was_dropped and not reply.starts_with("OK"))
+  })
+}
+
+test "an auction that ends while the server is down is settled when it's back" {
+  with_server(() => {
+    login = join("ann")
+    reserve = rows("ann", "market")[0][4].to_int() else panic("no reserve")
+    _ = send("ann", "bid 1 2500")
+    power_loss()
+    wait(10m)
+    start([])
+    _ = send("again", login)
+    expect send("again", "notebook 1").contains("eggs, yours")
+    expect ask("again", "market") == "OK You have {(3_000 - reserve).with_commas()} coins."
+    expect rows("again", "market").map(row => row[0]) == ["6", "7", "8", "9", "10"]
+  })
+}

@@ -1,9 +1,9 @@
 // Reads the lines that a signed-in trader sends.
 import ./refusal { Refusal }
-import ./terms { BoxSize, CartId }
+import ./terms { BoxSize, CartId, Price }
 
 pub type Query = help | market | notebook | notebook_page(CartId)
-pub type Command = pack(CartId, BoxSize)
+pub type Command = pack(CartId, BoxSize) | bid(CartId, Price) | retract(CartId)
 pub type Request = query(Query) | command(Command) | quit
 
 // Each command's form, and what it does.
@@ -11,6 +11,8 @@ const commands: List<(Text, Text)> = [
   ("market", "see the carts on sale"),
   ("pack CART BOX", "learn what boxes of 2 to 12 leave over, for twice the size in coins"),
   ("notebook [CART]", "see your clues, and the totals that are still possible"),
+  ("bid CART COINS", "make a sealed bid: the highest wins, and pays the next highest"),
+  ("retract CART", "take your bid back"),
   ("help", "see this again"),
   ("quit", "leave, keeping all that you have"),
 ]
@@ -35,6 +37,8 @@ fn parse_words(words: [Str]) -> Request? {
     ["pack", cart, box] => :command(:pack(try number(cart), try box_size(box)))
     ["notebook"] => :query(:notebook)
     ["notebook", cart] => :query(:notebook_page(try number(cart)))
+    ["bid", cart, coins] => :command(:bid(try number(cart), try price(coins)))
+    ["retract", cart] => :command(:retract(try number(cart)))
     ["help"] => :query(:help)
     ["quit"] => :quit
     else => none
@@ -45,5 +49,8 @@ fn number(word: Str) -> Size? { Size.of(try word.to_int()) }
 
 fn box_size(word: Str) -> BoxSize? { BoxSize.of(try number(word)) else fail Refusal.no_such_box }
 
+fn price(word: Str) -> Price? { Price.of(try number(word)) else fail Refusal.no_such_price }
+
 expect parse("dance") fails Refusal.unknown_command
 expect parse("market now") fails Refusal.usage("market")
+expect parse("bid 1 1000001") fails Refusal.no_such_price

@@ -11,6 +11,12 @@ pub type Refusal =
   | no_such_cart
   | no_such_box
   | clue_held
+  | no_such_price
+  | not_on_sale
+  | below_reserve(Coins)
+  | no_bid
+  | yard_full
+  | not_yours
 
 pub fn Refusal.message(self) -> Text {
   match self {
@@ -22,5 +28,11 @@ pub fn Refusal.message(self) -> Text {
     :no_such_cart => "There's no such cart. It may have left."
     :no_such_box => "Boxes hold {terms.smallest_box} to {terms.largest_box} eggs."
     :clue_held => "You already hold that clue."
+    :no_such_price => "A price is 1 to {coins_text(terms.max_price)}."
+    :not_on_sale => "That cart isn't on sale."
+    :below_reserve(coins) => "The least you can bid is {coins_text(coins)}."
+    :no_bid => "You have no bid on that cart."
+    :yard_full => "Your yard is full. Sell or combine some carts first."
+    :not_yours => "That cart isn't yours."
   }
 }

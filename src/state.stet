@@ -10,10 +10,18 @@ pub const max_traders = 100_000
 
 pub data Trader { key_hash: [u8; 32], coins: Coins }
 
+pub data Owner { name: Name }
+pub data OwnerIndexes { name: store.Index<Name> }
+
+pub OwnerIndexes is store.Indexes<CartId, Owner> {
+  fn add_keys(edit self, _id: CartId, owner: Owner) { @name.add(owner.name) }
+}
+
 pub type State {
   pub traders: store.Table<Name, Trader> = store.Table(max_rows: max_traders),
   pub carts: store.Table<CartId, Cart> = store.Table(),
   pub auctions: store.Table<CartId, Auction> = store.Table(),
+  pub owners: store.Table<CartId, Owner, store.InMemory, OwnerIndexes> = store.Table(),
   pub news: News = News.new(),
   // What the packers, farmers and buyers have taken in, less what they've paid out. It's one row
   // and not a field, since editing a field would wake every connection.
@@ -29,9 +37,20 @@ pub State is saved_state.Stored {
   // This runs after every change, and nothing is saved if a rule is broken.
   fn rules(before: State, after: State, edit tx: saved_state.Tx) {
     new_coins = after.traders.total_change(before.traders, trader => trader.coins)
+      + after.auctions.total_change(before.auctions, auction => auction.held())
       + after.town.total_change(before.town, coins => coins)
     tx.guard_rule("every coin comes from somewhere", new_coins == 0)
+
+    are_placed = after.carts.all_changes(before.carts, (id, _, _) => after.is_placed(id))
+      and after.auctions.all_changes(before.auctions, (id, _, _) => after.is_placed(id))
+      and after.owners.all_changes(before.owners, (id, _, _) => after.is_placed(id))
+    tx.guard_rule("a cart is either on sale or has one owner", are_placed)
   }
+}
+
+fn State.is_placed(self, id: CartId) -> Bool {
+  if @carts.has(id) { return @auctions.has(id) != @owners.has(id) }
+  not @auctions.has(id) and not @owners.has(id)
 }
 
 pub fn State.new() -> State { State {} }
@@ -46,9 +65,14 @@ pub fn State.cart(self, id: CartId) -> Cart {
   @carts.get(id) else panic("a cart that's on sale or owned is in the table")
 }
 
+pub fn State.carts_of(self, name: Name) -> List<CartId> {
+  @owners.all_with_key(it => it.name, name).keys()
+}
+
 pub fn State.remove_cart(edit self, id: CartId) -> Cart {
   cart = @cart(id)
   @carts.remove(id)
+  @owners.remove(id)
   cart
 }
 

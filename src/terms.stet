@@ -3,10 +3,13 @@
 
 pub const smallest_box = 2
 pub const largest_box = 12
+pub const max_price = 1_000_000
+pub const grocer_price = 4  // for an egg
 
 pub type BoxSize = Int where smallest_box <= it <= largest_box
 pub type CartId = Int
 pub type Coins = Int where 0 <= it
+pub type Price = Int where 1 <= it <= max_price
 pub type Name = Text where is_name(it)
 
 // Everyone sees a name, so it mustn't be able to pass for anything else.

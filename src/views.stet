@@ -4,7 +4,8 @@ import ./cart { Cart, Clue }
 import ./notebook
 import ./refusal { Refusal }
 import ./state { State }
-import ./terms { CartId, Name }
+import ./terms { CartId, coins_text, Name }
+import ./traders
 
 const line_width = 80
 
@@ -13,30 +14,45 @@ fn time_left(now: Moment, end: Moment) -> Text {
   "{seconds / 60}:{(seconds % 60).zero_pad(2)}"
 }
 
-pub fn market(state: State, now: Moment) -> Text {
-  var rows: List<List<Text>> = [["CART", "EGGS", "LEAVES IN"]]
+pub fn market(state: State, now: Moment, name: Name) -> Text {
+  var rows: List<List<Text>> = [["CART", "EGGS", "LEAVES", "TOTALS", "RESERVE", "BIDS", "YOURS"]]
   for (id, auction) in state.auctions.all().to_list() {
     cart = state.cart(id)
-    rows.push(["{id}", "{cart.fewest}-{cart.most}", time_left(now, auction.closes)])
+    rows.push([
+      "{id}",
+      "{cart.fewest}-{cart.most}",
+      time_left(now, auction.closes),
+      "{notebook.totals(cart, name).size}",
+      "{auction.reserve}",
+      "{auction.bids.size}",
+      auction.bid_of(name).map(coins => "{coins}") else "-",
+    ])
   }
 
-  "{unicode.format_table(rows, [])}OK"
+  "{unicode.format_table(rows, [])}OK You have {coins_text(traders.purse(state, name))}."
 }
 
 // ## The notebook
 
 pub fn whole_notebook(state: State, name: Name) -> Text {
-  pages = state.auctions.all().keys().map(id => page(state.cart(id), name))
+  pages = (state.auctions.all().keys() + state.carts_of(name)).map(
+    id => page(state, name, state.cart(id))
+  )
   "{pages.join("")}OK"
 }
 
 pub fn notebook_page(state: State, name: Name, id: CartId) -> Text {
   cart = state.carts.get(id) else fail Refusal.no_such_cart
-  "{page(cart, name)}OK"
+  "{page(state, name, cart)}OK"
 }
 
-fn page(cart: Cart, name: Name) -> Text {
-  heading = "Cart {cart.id}, {cart.fewest} to {cart.most} eggs, on sale"
+fn page(state: State, name: Name, cart: Cart) -> Text {
+  place = match state.owners.get(cart.id) {
+    none => "on sale"
+    some(owner) => if owner.name == name { "yours" } else { "{owner.name}'s" }
+  }
+
+  heading = "Cart {cart.id}, {cart.fewest} to {cart.most} eggs, {place}"
   "{heading}\n{clue_lines(cart, name)}{possible_totals(cart, name)}"
 }
 
