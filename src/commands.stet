@@ -12,6 +12,7 @@ pub fn look(state: State, now: Moment, name: Name, query: Query) -> Text {
     :market => views.market(state, now, name)
     :notebook => views.whole_notebook(state, name)
     :notebook_page(id) => views.notebook_page(state, name, id)
+    :clues(id) => views.clues_on_offer(state, name, id)
   }
 }
 
@@ -20,6 +21,9 @@ pub fn look(state: State, now: Moment, name: Name, query: Query) -> Text {
 pub fn run(edit state: State, now: Moment, name: Name, command: Command) -> Text {
   match command {
     :pack(id, box) => clues.pack(edit state, name, id, box)
+    :offer(id, box, price) => clues.offer(edit state, name, id, box, price)
+    :withdraw(id, box) => clues.withdraw(edit state, name, id, box)
+    :buy(id, box, limit) => clues.buy(edit state, name, id, box, limit)
     :bid(id, coins) => bidding.bid(edit state, now, name, id, coins)
     :retract(id) => bidding.retract(edit state, now, name, id)
   }

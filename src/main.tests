@@ -180,3 +180,18 @@ test "an auction that ends while the server is down is settled when it's back" {
     expect rows("again", "market").map(row => row[0]) == ["6", "7", "8", "9", "10"]
   })
 }
+
+test "buyers who race a price rise pay the old price or nothing, and only the seller hears" {
+  with_server(() => {
+    for name in ["ann", "bob", "cy", "dee"] { _ = join(name) }
+    for line in ["pack 5 5", "offer 5 5 8"] { _ = send("ann", line) }
+
+    moves = [("bob", "buy 5 5 8"), ("ann", "offer 5 5 900"), ("cy", "buy 5 5 8")]
+    replies = simulate(only: [], () => tasks.map(moves, ((name, line)) => send(name, line)))
+    sales = replies.count(reply => reply.contains("OK For 8 coins"))
+    expect replies.count(reply => reply.contains("NO Nobody offers")) == 2 - sales
+    expect (replies[1] + send("ann", "")).count("pays you 8 coins") == sales
+    expect ask("ann", "market") == "OK You have {(2_990 + 8 * sales).with_commas()} coins."
+    expect send("dee", "") == "* ann offers cart 5 in boxes of 5, for 8 coins.\n"
+  })
+}

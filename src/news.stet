@@ -18,6 +18,8 @@ pub fn News.latest(self) -> Int { @notices.all().reversed().limit(1).keys().firs
 
 pub fn News.announce(edit self, text: Str) { @add(Notice { to: none, text }) }
 
+pub fn News.tell(edit self, name: Name, text: Str) { @add(Notice { to: name, text }) }
+
 fn News.add(edit self, notice: Notice) {
   number = @latest() + 1
   @notices.insert(number, notice)

@@ -2,8 +2,16 @@
 import ./refusal { Refusal }
 import ./terms { BoxSize, CartId, Price }
 
-pub type Query = help | market | notebook | notebook_page(CartId)
-pub type Command = pack(CartId, BoxSize) | bid(CartId, Price) | retract(CartId)
+pub type Query = help | market | notebook | notebook_page(CartId) | clues(CartId?)
+
+pub type Command =
+  | pack(CartId, BoxSize)
+  | offer(CartId, BoxSize, Price)
+  | withdraw(CartId, BoxSize)
+  | buy(CartId, BoxSize, Price)
+  | bid(CartId, Price)
+  | retract(CartId)
+
 pub type Request = query(Query) | command(Command) | quit
 
 // Each command's form, and what it does.
@@ -11,6 +19,10 @@ const commands: List<(Text, Text)> = [
   ("market", "see the carts on sale"),
   ("pack CART BOX", "learn what boxes of 2 to 12 leave over, for twice the size in coins"),
   ("notebook [CART]", "see your clues, and the totals that are still possible"),
+  ("clues [CART]", "see the certified clues on offer"),
+  ("buy CART BOX COINS", "buy a clue from its cheapest seller, for at most that much"),
+  ("offer CART BOX COINS", "sell copies of a clue that you hold"),
+  ("withdraw CART BOX", "stop selling it"),
   ("bid CART COINS", "make a sealed bid: the highest wins, and pays the next highest"),
   ("retract CART", "take your bid back"),
   ("help", "see this again"),
@@ -37,6 +49,13 @@ fn parse_words(words: [Str]) -> Request? {
     ["pack", cart, box] => :command(:pack(try number(cart), try box_size(box)))
     ["notebook"] => :query(:notebook)
     ["notebook", cart] => :query(:notebook_page(try number(cart)))
+    ["clues"] => :query(:clues(none))
+    ["clues", cart] => :query(:clues(try number(cart)))
+    ["buy", cart, box, coins] =>
+      :command(:buy(try number(cart), try box_size(box), try price(coins)))
+    ["offer", cart, box, coins] =>
+      :command(:offer(try number(cart), try box_size(box), try price(coins)))
+    ["withdraw", cart, box] => :command(:withdraw(try number(cart), try box_size(box)))
     ["bid", cart, coins] => :command(:bid(try number(cart), try price(coins)))
     ["retract", cart] => :command(:retract(try number(cart)))
     ["help"] => :query(:help)

@@ -11,6 +11,9 @@ pub type Refusal =
   | no_such_cart
   | no_such_box
   | clue_held
+  | clue_not_held
+  | not_offering
+  | no_offer
   | no_such_price
   | not_on_sale
   | below_reserve(Coins)
@@ -28,6 +31,9 @@ pub fn Refusal.message(self) -> Text {
     :no_such_cart => "There's no such cart. It may have left."
     :no_such_box => "Boxes hold {terms.smallest_box} to {terms.largest_box} eggs."
     :clue_held => "You already hold that clue."
+    :clue_not_held => "You don't hold that clue."
+    :not_offering => "You aren't offering that clue."
+    :no_offer => "Nobody offers that clue at that price."
     :no_such_price => "A price is 1 to {coins_text(terms.max_price)}."
     :not_on_sale => "That cart isn't on sale."
     :below_reserve(coins) => "The least you can bid is {coins_text(coins)}."

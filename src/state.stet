@@ -4,7 +4,8 @@ import server/store
 import ./auction { Auction }
 import ./cart { Cart }
 import ./news { News }
-import ./terms { CartId, Coins, Name }
+import ./stall { Stall }
+import ./terms { BoxSize, CartId, Coins, Name }
 
 pub const max_traders = 100_000
 
@@ -22,6 +23,7 @@ pub type State {
   pub carts: store.Table<CartId, Cart> = store.Table(),
   pub auctions: store.Table<CartId, Auction> = store.Table(),
   pub owners: store.Table<CartId, Owner, store.InMemory, OwnerIndexes> = store.Table(),
+  pub stalls: store.Table<(CartId, BoxSize), Stall> = store.Table(),
   pub news: News = News.new(),
   // What the packers, farmers and buyers have taken in, less what they've paid out. It's one row
   // and not a field, since editing a field would wake every connection.
@@ -73,6 +75,8 @@ pub fn State.remove_cart(edit self, id: CartId) -> Cart {
   cart = @cart(id)
   @carts.remove(id)
   @owners.remove(id)
+  for key in @stalls.all().under(id).keys() { @stalls.remove(key) }
+
   cart
 }
 

@@ -32,12 +32,31 @@ pub fn market(state: State, now: Moment, name: Name) -> Text {
   "{unicode.format_table(rows, [])}OK You have {coins_text(traders.purse(state, name))}."
 }
 
+fn carts_of_interest(state: State, name: Name) -> List<CartId> {
+  state.auctions.all().keys() + state.carts_of(name)
+}
+
+// Lists the best offer for each clue, about one cart or about all that concern this trader.
+pub fn clues_on_offer(state: State, name: Name, only: CartId?) -> Text {
+  if only is some(id) and not state.carts.has(id) { fail Refusal.no_such_cart }
+  ids: List<CartId> = if only is some(id) { [id] } else { carts_of_interest(state, name) }
+  var rows: List<List<Text>> = [["CART", "BOX", "PRICE", "SELLER", "YOUR PRICE"]]
+  for id in ids {
+    for ((_, box), stall) in state.stalls.all().under(id).to_list() {
+      best = stall.cheapest() else continue
+      own_price = stall.price_of(name).map(price => "{price}") else "-"
+      rows.push(["{id}", "{box}", "{best.price}", best.seller, own_price])
+    }
+  }
+
+  if rows.size == 1 { return "OK No clues are on offer." }
+  "{unicode.format_table(rows, [])}OK"
+}
+
 // ## The notebook
 
 pub fn whole_notebook(state: State, name: Name) -> Text {
-  pages = (state.auctions.all().keys() + state.carts_of(name)).map(
-    id => page(state, name, state.cart(id))
-  )
+  pages = carts_of_interest(state, name).map(id => page(state, name, state.cart(id)))
   "{pages.join("")}OK"
 }
 
