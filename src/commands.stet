@@ -5,6 +5,7 @@ import ./protocol { Command, Query }
 import ./state { State }
 import ./terms { Name }
 import ./views
+import ./yard
 
 pub fn look(state: State, now: Moment, name: Name, query: Query) -> Text {
   match query {
@@ -26,5 +27,7 @@ pub fn run(edit state: State, now: Moment, name: Name, command: Command) -> Text
     :buy(id, box, limit) => clues.buy(edit state, name, id, box, limit)
     :bid(id, coins) => bidding.bid(edit state, now, name, id, coins)
     :retract(id) => bidding.retract(edit state, now, name, id)
+    :combine(first, second) => yard.combine(edit state, name, first, second)
+    :sell(id) => yard.sell_to_grocer(edit state, name, id)
   }
 }

@@ -54,6 +54,15 @@ pub fn Game.wait(edit self, time: Duration) -> Text {
   @state.news.since(heard, "ann")
 }
 
+// Buys every cart that's on sale, at its reserve.
+pub fn Game.win_all(edit self, name: Name) {
+  for (id, auction) in @state.auctions.all().to_list() {
+    _ = @say(name, "bid {id} {auction.reserve}")
+  }
+
+  _ = @wait(1m)
+}
+
 fn Game.save(edit self, take draft: State) {
   if broken_rule(@state, draft) is some(rule) { panic("a change broke a rule: {rule}") }
   @state = draft

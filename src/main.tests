@@ -195,3 +195,22 @@ test "buyers who race a price rise pay the old price or nothing, and only the se
     expect send("dee", "") == "* ann offers cart 5 in boxes of 5, for 8 coins.\n"
   })
 }
+
+// Buys the next cart to leave, and returns its number.
+fn win_next_cart(name: Str) -> Int {
+  next = rows(name, "market")[0]
+  expect ask(name, "bid {next[0]} {next[4]}").starts_with("OK")
+  wait(46s)
+  next[0].to_int() else panic("no cart number")
+}
+
+test "a cart that's sold and combined at once goes just one way" {
+  with_server(() => {
+    _ = send("also-ann", join("ann"))
+    expect [win_next_cart("ann"), win_next_cart("ann")] == [1, 2]
+    moves = [("ann", "sell 1"), ("also-ann", "combine 1 2")]
+    replies = simulate(only: [], () => tasks.map(moves, ((client, line)) => ask(client, line)))
+    expect replies.count(reply => reply.starts_with("OK")) == 1
+    expect replies.has("NO There's no such cart. It may have left.")
+  })
+}

@@ -11,6 +11,8 @@ pub type Command =
   | buy(CartId, BoxSize, Price)
   | bid(CartId, Price)
   | retract(CartId)
+  | combine(CartId, CartId)
+  | sell(CartId)
 
 pub type Request = query(Query) | command(Command) | quit
 
@@ -25,6 +27,8 @@ const commands: List<(Text, Text)> = [
   ("withdraw CART BOX", "stop selling it"),
   ("bid CART COINS", "make a sealed bid: the highest wins, and pays the next highest"),
   ("retract CART", "take your bid back"),
+  ("combine CART CART", "tip two of your carts together, for good"),
+  ("sell CART", "sell your cart to the grocer, at {terms.grocer_price} coins an egg"),
   ("help", "see this again"),
   ("quit", "leave, keeping all that you have"),
 ]
@@ -58,6 +62,8 @@ fn parse_words(words: [Str]) -> Request? {
     ["withdraw", cart, box] => :command(:withdraw(try number(cart), try box_size(box)))
     ["bid", cart, coins] => :command(:bid(try number(cart), try price(coins)))
     ["retract", cart] => :command(:retract(try number(cart)))
+    ["combine", first, second] => :command(:combine(try number(first), try number(second)))
+    ["sell", cart] => :command(:sell(try number(cart)))
     ["help"] => :query(:help)
     ["quit"] => :quit
     else => none

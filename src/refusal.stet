@@ -1,5 +1,6 @@
 // Why the market refused a command. A refused command changes nothing, and no refusal depends on
 // how many eggs a cart holds.
+import ./cart
 import ./terms { Coins, coins_text }
 
 pub type Refusal =
@@ -20,6 +21,8 @@ pub type Refusal =
   | no_bid
   | yard_full
   | not_yours
+  | same_cart
+  | load_too_large
 
 pub fn Refusal.message(self) -> Text {
   match self {
@@ -40,5 +43,7 @@ pub fn Refusal.message(self) -> Text {
     :no_bid => "You have no bid on that cart."
     :yard_full => "Your yard is full. Sell or combine some carts first."
     :not_yours => "That cart isn't yours."
+    :same_cart => "That takes two different carts."
+    :load_too_large => "One load can be made of at most {cart.max_farm_carts} carts."
   }
 }

@@ -18,3 +18,4 @@ fn is_name(text: Str) -> Bool {
 }
 
 pub fn coins_text(coins: Int) -> Text { coins.with_noun("coin", "coins") }
+pub fn eggs_text(eggs: Int) -> Text { eggs.with_noun("egg", "eggs") }

@@ -71,7 +71,8 @@ fn page(state: State, name: Name, cart: Cart) -> Text {
     some(owner) => if owner.name == name { "yours" } else { "{owner.name}'s" }
   }
 
-  heading = "Cart {cart.id}, {cart.fewest} to {cart.most} eggs, {place}"
+  var heading = "Cart {cart.id}, {cart.fewest} to {cart.most} eggs, {place}"
+  if cart.origin is :combined(first, second) { heading.add(", made of {first.id} and {second.id}") }
   "{heading}\n{clue_lines(cart, name)}{possible_totals(cart, name)}"
 }
 
@@ -79,8 +80,13 @@ pub fn clue_text(clue: Clue) -> Text { "boxes of {clue.box} leave {clue.left_ove
 
 fn clue_lines(cart: Cart, name: Name) -> Text {
   clues = cart.clues_of(name)
-  if clues.is_empty() { return "" }
-  "  cart {cart.id}: {clues.map(clue => clue_text(clue)).join(", ")}\n"
+  about_parts = match cart.origin {
+    :farm => ""
+    :combined(first, second) => clue_lines(first, name) + clue_lines(second, name)
+  }
+
+  if clues.is_empty() { return about_parts }
+  "{about_parts}  cart {cart.id}: {clues.map(clue => clue_text(clue)).join(", ")}\n"
 }
 
 pub fn possible_totals(cart: Cart, name: Name) -> Text {

@@ -1,0 +1,35 @@
+// What a trader can do with the carts that they've won.
+import ./cart { Cart }
+import ./refusal { Refusal }
+import ./state { Owner, State }
+import ./terms { CartId, coins_text, eggs_text, Name }
+import ./traders
+import ./views
+
+fn take_own_cart(edit state: State, name: Name, id: CartId) -> Cart {
+  claim succeeds == (old state.owners.row(id)?.name == name)
+
+  if not state.owners.has(id) and not state.carts.has(id) { fail Refusal.no_such_cart }
+  if state.owners.get(id)?.name != name { fail Refusal.not_yours }
+  state.remove_cart(id)
+}
+
+pub fn combine(edit state: State, name: Name, first_id: CartId, second_id: CartId) -> Text {
+  if first_id == second_id { fail Refusal.same_cart }
+  first = take_own_cart(edit state, name, first_id)
+  second = take_own_cart(edit state, name, second_id)
+  id = state.new_cart_id()
+  both = cart.combine(id, first, second) else fail Refusal.load_too_large
+  state.carts.insert(id, both)
+  state.owners.insert(id, Owner { name })
+  state.news.announce("{name} tips carts {first_id} and {second_id} together, as cart {id}.")
+  "{views.possible_totals(both, name)}OK They're now cart {id}."
+}
+
+pub fn sell_to_grocer(edit state: State, name: Name, id: CartId) -> Text {
+  eggs = take_own_cart(edit state, name, id).uncover()
+  coins = terms.grocer_price * eggs
+  traders.earn_from_town(edit state, name, coins)
+  state.news.announce("{name} sells cart {id} to the grocer. It held {eggs_text(eggs)}.")
+  "OK The grocer counts {eggs_text(eggs)}, and pays you {coins_text(coins)}."
+}

@@ -1,0 +1,55 @@
+import ./fixtures { new_game }
+
+test "combining carries every trader's own clues forward, and adds the eggs" {
+  var game = new_game([(20, 39, 25), (20, 39, 31)])
+  for line in ["pack 1 12", "pack 2 10", "offer 2 10 5"] { _ = game.say("ann", line) }
+  for line in ["pack 1 11", "pack 2 12"] { _ = game.say("bob", line) }
+
+  game.win_all("ann")
+  expect game.say("ann", "combine 1 2")
+    == "  4 possible totals: 46 56 58 68\nOK They're now cart 3."
+  expect game.say("bob", "notebook 3") == """
+    Cart 3, 40 to 78 eggs, ann's, made of 1 and 2
+      cart 1: boxes of 11 leave 3
+      cart 2: boxes of 12 leave 7
+      2 possible totals: 56 67
+    OK
+    """
+  expect game.say("cy", "notebook 3").contains("39 possible totals: 40-78")
+  expect game.say("cy", "buy 2 10 5") == "NO There's no such cart. It may have left."
+  expect game.say("ann", "pack 3 5").starts_with("  2 possible totals: 46 56\n")
+
+  before = game.purse("ann")
+  expect game.say("ann", "sell 3") == "OK The grocer counts 56 eggs, and pays you 224 coins."
+  expect game.purse("ann") == before + 224
+  for id in 1..=3 {
+    expect game.say("ann", "sell {id}") == "NO There's no such cart. It may have left."
+  }
+}
+
+test "only its owner can sell or combine a cart, and never with itself" {
+  var game = new_game([(20, 39, 25), (20, 39, 31)])
+  _ = game.say("ann", "bid 1 500")
+  _ = game.say("bob", "bid 2 500")
+  expect game.say("ann", "sell 1") == "NO That cart isn't yours."
+
+  _ = game.wait(1m)
+  for line in ["sell 2", "combine 1 2", "combine 2 1"] {
+    expect game.say("ann", line) == "NO That cart isn't yours."
+  }
+
+  expect game.say("ann", "combine 1 1") == "NO That takes two different carts."
+  expect game.say("ann", "sell 1").contains("25 eggs")
+}
+
+test "a load can't be made of more than sixteen carts" {
+  var game = new_game(List.filled_by(17, _ => (1, 9, 5)))
+  game.win_all("ann")
+  _ = game.say("ann", "combine 1 2")
+  for id in 3..=16 {
+    expect game.say("ann", "combine {id} {id + 15}").ends_with("cart {id + 16}.")
+  }
+
+  expect game.say("ann", "combine 17 32") == "NO One load can be made of at most 16 carts."
+  expect game.say("ann", "sell 32").contains("80 eggs")
+}
