@@ -11,8 +11,9 @@ pub fn look(state: State, now: Moment, name: Name, query: Query) -> Text {
   match query {
     :help => protocol.help()
     :market => views.market(state, now, name)
-    :notebook => views.whole_notebook(state, name)
-    :notebook_page(id) => views.notebook_page(state, name, id)
+    :orders => views.orders(state, now)
+    :notebook => views.whole_notebook(state, now, name)
+    :notebook_page(id) => views.notebook_page(state, now, name, id)
     :clues(id) => views.clues_on_offer(state, name, id)
   }
 }
@@ -28,6 +29,7 @@ pub fn run(edit state: State, now: Moment, name: Name, command: Command) -> Text
     :bid(id, coins) => bidding.bid(edit state, now, name, id, coins)
     :retract(id) => bidding.retract(edit state, now, name, id)
     :combine(first, second) => yard.combine(edit state, name, first, second)
+    :deliver(id, caterer) => yard.deliver(edit state, now, name, id, caterer)
     :sell(id) => yard.sell_to_grocer(edit state, name, id)
   }
 }

@@ -2,10 +2,12 @@
 import ./auction { Auction }
 import ./bidding
 import ./cart { Cart, FarmEggs }
-import ./state { State }
+import ./caterers { Caterer }
+import ./state { Order, State }
 import ./terms { CartId }
 
 const carts_on_sale = 5
+const orders_wanted = 4
 
 // A cart's range starts between `smallest` and twice that.
 table Load | smallest: Int {
@@ -17,14 +19,24 @@ table Load | smallest: Int {
 pub fn has_work(state: State, now: Moment) -> Bool {
   state.auctions.size() < carts_on_sale
     or state.auctions.all().values().any(auction => not auction.is_open(now))
+    or state.open_orders(now).size < orders_wanted
 }
 
-// Sends off the carts whose time is up, and rolls in new ones. They leave `pace` apart.
+// Replaces the carts and the orders whose time is up. Carts leave `pace` apart.
 pub fn advance(edit state: State, now: Moment, pace: Duration) {
   close_auctions(edit state, now)
   while state.auctions.size() < carts_on_sale {
     last = state.auctions.all().values().map(auction => auction.closes).max() else now
     roll_in(edit state, random_cart(state.new_cart_id()), last + pace)
+  }
+
+  close_orders(edit state, now)
+  while state.orders.size() < orders_wanted {
+    idle = Caterer.all.filter(caterer => not state.orders.has(caterer.name))
+
+    // An order outlasts every cart on sale, so there's time to buy a load for it.
+    closes = now + pace * (2 * carts_on_sale + Random.below(2 * carts_on_sale))
+    place_order(edit state, Order { caterer: idle[Random.below(idle.size)], closes })
   }
 }
 
@@ -47,5 +59,21 @@ pub fn roll_in(edit state: State, cart: Cart, closes: Moment) {
 pub fn close_auctions(edit state: State, now: Moment) {
   for (id, auction) in state.auctions.all().to_list() {
     if not auction.is_open(now) { bidding.settle(edit state, id, auction) }
+  }
+}
+
+pub fn place_order(edit state: State, order: Order) {
+  caterer = order.caterer
+  state.orders.insert(caterer.name, order)
+  state.news.announce(
+    "The {caterer.name} wants full trays of {caterer.tray}, at {caterer.price} coins an egg."
+  )
+}
+
+fn close_orders(edit state: State, now: Moment) {
+  for (name, order) in state.orders.all().to_list() {
+    if order.is_open(now) { continue }
+    state.orders.remove(name)
+    state.news.announce("The {name} gives up waiting.")
   }
 }

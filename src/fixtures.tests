@@ -1,10 +1,11 @@
 // A market with chosen carts, for tests that need no server.
 import server/saved_state
 import ./cart { Cart, FarmEggs }
+import ./caterers { Caterer }
 import ./commands
 import ./day
 import ./protocol
-import ./state { State }
+import ./state { Order, State }
 import ./terms { Name }
 import ./traders
 
@@ -24,6 +25,11 @@ pub fn new_game(carts: [(FarmEggs, FarmEggs, FarmEggs)]) -> Game {
 pub fn Game.roll_in(edit self, fewest: FarmEggs, most: FarmEggs, eggs: FarmEggs) {
   cart = Cart.from_farm(@state.new_cart_id(), fewest, most, eggs)
   day.roll_in(edit @state, cart, @now + 1m)
+}
+
+// The order is open for ten minutes.
+pub fn Game.order(edit self, caterer: Caterer) {
+  day.place_order(edit @state, Order { caterer, closes: @now + 10m })
 }
 
 // Returns the reply to a line. As on the server, a refused command's edits are dropped.

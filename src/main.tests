@@ -214,3 +214,16 @@ test "a cart that's sold and combined at once goes just one way" {
     expect replies.has("NO There's no such cart. It may have left.")
   })
 }
+
+test "caterers give up in time, and others take their place" {
+  with_server(() => {
+    _ = join("ann")
+    expect rows("ann", "orders").size == 4
+    wait(7m)
+    expect not send("ann", "").contains("gives up")
+    wait(8m)
+    heard = send("ann", "")
+    expect heard.count("gives up waiting") >= 4
+    expect heard.count("wants full trays") == heard.count("gives up waiting")
+  })
+}

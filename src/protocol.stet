@@ -1,8 +1,9 @@
 // Reads the lines that a signed-in trader sends.
+import ./caterers { Caterer }
 import ./refusal { Refusal }
 import ./terms { BoxSize, CartId, Price }
 
-pub type Query = help | market | notebook | notebook_page(CartId) | clues(CartId?)
+pub type Query = help | market | notebook | notebook_page(CartId) | clues(CartId?) | orders
 
 pub type Command =
   | pack(CartId, BoxSize)
@@ -13,12 +14,14 @@ pub type Command =
   | retract(CartId)
   | combine(CartId, CartId)
   | sell(CartId)
+  | deliver(CartId, Caterer)
 
 pub type Request = query(Query) | command(Command) | quit
 
 // Each command's form, and what it does.
 const commands: List<(Text, Text)> = [
   ("market", "see the carts on sale"),
+  ("orders", "see what the caterers want"),
   ("pack CART BOX", "learn what boxes of 2 to 12 leave over, for twice the size in coins"),
   ("notebook [CART]", "see your clues, and the totals that are still possible"),
   ("clues [CART]", "see the certified clues on offer"),
@@ -29,6 +32,7 @@ const commands: List<(Text, Text)> = [
   ("retract CART", "take your bid back"),
   ("combine CART CART", "tip two of your carts together, for good"),
   ("sell CART", "sell your cart to the grocer, at {terms.grocer_price} coins an egg"),
+  ("deliver CART CATERER", "sell it to a caterer, who pays extra if no egg is left over"),
   ("help", "see this again"),
   ("quit", "leave, keeping all that you have"),
 ]
@@ -50,6 +54,7 @@ pub fn parse(line: Str) -> Request {
 fn parse_words(words: [Str]) -> Request? {
   match words {
     ["market"] => :query(:market)
+    ["orders"] => :query(:orders)
     ["pack", cart, box] => :command(:pack(try number(cart), try box_size(box)))
     ["notebook"] => :query(:notebook)
     ["notebook", cart] => :query(:notebook_page(try number(cart)))
@@ -64,6 +69,8 @@ fn parse_words(words: [Str]) -> Request? {
     ["retract", cart] => :command(:retract(try number(cart)))
     ["combine", first, second] => :command(:combine(try number(first), try number(second)))
     ["sell", cart] => :command(:sell(try number(cart)))
+    ["deliver", cart, caterer] =>
+      :command(:deliver(try number(cart), Caterer.from_name(caterer) else fail Refusal.no_order))
     ["help"] => :query(:help)
     ["quit"] => :quit
     else => none

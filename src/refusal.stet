@@ -23,6 +23,7 @@ pub type Refusal =
   | not_yours
   | same_cart
   | load_too_large
+  | no_order
 
 pub fn Refusal.message(self) -> Text {
   match self {
@@ -45,5 +46,6 @@ pub fn Refusal.message(self) -> Text {
     :not_yours => "That cart isn't yours."
     :same_cart => "That takes two different carts."
     :load_too_large => "One load can be made of at most {cart.max_farm_carts} carts."
+    :no_order => "No such caterer has an order open. Try `orders`."
   }
 }

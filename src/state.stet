@@ -3,6 +3,7 @@ import server/saved_state
 import server/store
 import ./auction { Auction }
 import ./cart { Cart }
+import ./caterers { Caterer }
 import ./news { News }
 import ./stall { Stall }
 import ./terms { BoxSize, CartId, Coins, Name }
@@ -11,6 +12,7 @@ pub const max_traders = 100_000
 
 pub data Trader { key_hash: [u8; 32], coins: Coins }
 
+pub data Order { caterer: Caterer, closes: Moment }
 pub data Owner { name: Name }
 pub data OwnerIndexes { name: store.Index<Name> }
 
@@ -24,6 +26,7 @@ pub type State {
   pub auctions: store.Table<CartId, Auction> = store.Table(),
   pub owners: store.Table<CartId, Owner, store.InMemory, OwnerIndexes> = store.Table(),
   pub stalls: store.Table<(CartId, BoxSize), Stall> = store.Table(),
+  pub orders: store.Table<Text, Order> = store.Table(),  // by the caterer's name
   pub news: News = News.new(),
   // What the packers, farmers and buyers have taken in, less what they've paid out. It's one row
   // and not a field, since editing a field would wake every connection.
@@ -82,4 +85,10 @@ pub fn State.remove_cart(edit self, id: CartId) -> Cart {
 
 pub fn State.add_to_town(edit self, coins: Int) {
   @town.put("coins", (@town.get("coins") else 0) + coins)
+}
+
+pub fn Order.is_open(self, now: Moment) -> Bool { now < @closes }
+
+pub fn State.open_orders(self, now: Moment) -> List<Order> {
+  @orders.all().values().filter(order => order.is_open(now))
 }

@@ -1,9 +1,10 @@
 // The commands that only look.
 import unicode
 import ./cart { Cart, Clue }
+import ./caterers
 import ./notebook
 import ./refusal { Refusal }
-import ./state { State }
+import ./state { Order, State }
 import ./terms { CartId, coins_text, Name }
 import ./traders
 
@@ -32,6 +33,17 @@ pub fn market(state: State, now: Moment, name: Name) -> Text {
   "{unicode.format_table(rows, [])}OK You have {coins_text(traders.purse(state, name))}."
 }
 
+pub fn orders(state: State, now: Moment) -> Text {
+  var rows: List<List<Text>> = [["CATERER", "TRAY", "AN EGG", "LEAVES"]]
+  for order in state.open_orders(now) {
+    caterer = order.caterer
+    rows.push([caterer.name, "{caterer.tray}", "{caterer.price}", time_left(now, order.closes)])
+  }
+
+  "{unicode.format_table(rows, [])}OK If any egg is left over, they pay only {caterers.ragged_price} "
+    + "an egg. The grocer pays {terms.grocer_price}."
+}
+
 fn carts_of_interest(state: State, name: Name) -> List<CartId> {
   state.auctions.all().keys() + state.carts_of(name)
 }
@@ -55,17 +67,17 @@ pub fn clues_on_offer(state: State, name: Name, only: CartId?) -> Text {
 
 // ## The notebook
 
-pub fn whole_notebook(state: State, name: Name) -> Text {
-  pages = carts_of_interest(state, name).map(id => page(state, name, state.cart(id)))
+pub fn whole_notebook(state: State, now: Moment, name: Name) -> Text {
+  pages = carts_of_interest(state, name).map(id => page(state, now, name, state.cart(id)))
   "{pages.join("")}OK"
 }
 
-pub fn notebook_page(state: State, name: Name, id: CartId) -> Text {
+pub fn notebook_page(state: State, now: Moment, name: Name, id: CartId) -> Text {
   cart = state.carts.get(id) else fail Refusal.no_such_cart
-  "{page(state, name, cart)}OK"
+  "{page(state, now, name, cart)}OK"
 }
 
-fn page(state: State, name: Name, cart: Cart) -> Text {
+fn page(state: State, now: Moment, name: Name, cart: Cart) -> Text {
   place = match state.owners.get(cart.id) {
     none => "on sale"
     some(owner) => if owner.name == name { "yours" } else { "{owner.name}'s" }
@@ -73,7 +85,22 @@ fn page(state: State, name: Name, cart: Cart) -> Text {
 
   var heading = "Cart {cart.id}, {cart.fewest} to {cart.most} eggs, {place}"
   if cart.origin is :combined(first, second) { heading.add(", made of {first.id} and {second.id}") }
-  "{heading}\n{clue_lines(cart, name)}{possible_totals(cart, name)}"
+  totals = notebook.totals(cart, name)
+  chances = chances_line(totals, state.open_orders(now))
+  "{heading}\n{clue_lines(cart, name)}{totals_lines(totals)}{chances}"
+}
+
+// Says how many of the possible totals would fill each caterer's trays.
+fn chances_line(totals: [Int], open: [Order]) -> Text {
+  var chances = List<Text>()
+  for order in open {
+    count = totals.count(total => order.caterer.is_filled_by(total))
+    if count == 0 { continue }
+    how_often = if count == totals.size { "for sure" } else { "{count} of {totals.size}" }
+    chances.push("{order.caterer.name} {how_often}")
+  }
+
+  if chances.is_empty() { "" } else { "  fills trays: {chances.join(", ")}\n" }
 }
 
 pub fn clue_text(clue: Clue) -> Text { "boxes of {clue.box} leave {clue.left_over}" }
@@ -89,8 +116,9 @@ fn clue_lines(cart: Cart, name: Name) -> Text {
   "{about_parts}  cart {cart.id}: {clues.map(clue => clue_text(clue)).join(", ")}\n"
 }
 
-pub fn possible_totals(cart: Cart, name: Name) -> Text {
-  totals = notebook.totals(cart, name)
+pub fn possible_totals(cart: Cart, name: Name) -> Text { totals_lines(notebook.totals(cart, name)) }
+
+fn totals_lines(totals: [Int]) -> Text {
   var text = "", line = "  {totals.size.with_noun("possible total", "possible totals")}:"
   for run in runs(totals) {
     if line.size + 1 + run.size > line_width { text.add("{replace(edit line, "   ")}\n") }

@@ -1,5 +1,6 @@
 // What a trader can do with the carts that they've won.
 import ./cart { Cart }
+import ./caterers { Caterer }
 import ./refusal { Refusal }
 import ./state { Owner, State }
 import ./terms { CartId, coins_text, eggs_text, Name }
@@ -32,4 +33,25 @@ pub fn sell_to_grocer(edit state: State, name: Name, id: CartId) -> Text {
   traders.earn_from_town(edit state, name, coins)
   state.news.announce("{name} sells cart {id} to the grocer. It held {eggs_text(eggs)}.")
   "OK The grocer counts {eggs_text(eggs)}, and pays you {coins_text(coins)}."
+}
+
+// The caterer takes the load whatever it holds, or a delivery would be a free clue. Only an exact
+// load ends the order.
+pub fn deliver(edit state: State, now: Moment, name: Name, id: CartId, caterer: Caterer) -> Text {
+  order = state.orders.get(caterer.name) else fail Refusal.no_order
+  if not order.is_open(now) { fail Refusal.no_order }
+  eggs = take_own_cart(edit state, name, id).uncover()
+  coins = caterer.payment(eggs)
+  traders.earn_from_town(edit state, name, coins)
+  if caterer.is_filled_by(eggs) { state.orders.remove(caterer.name) }
+
+  verdict = match eggs % caterer.tray {
+    0 => "Every tray is full!"
+    1 => "One egg left over!"
+    else => "{eggs % caterer.tray} eggs are left over."
+  }
+
+  load = eggs_text(eggs)
+  state.news.announce("{name} brings the {caterer.name} cart {id}, with {load}. {verdict}")
+  "OK The {caterer.name} counts {load}, and pays you {coins_text(coins)}. {verdict}"
 }

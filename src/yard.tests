@@ -53,3 +53,34 @@ test "a load can't be made of more than sixteen carts" {
   expect game.say("ann", "combine 17 32") == "NO One load can be made of at most 16 carts."
   expect game.say("ann", "sell 32").contains("80 eggs")
 }
+
+test "a caterer pays extra for full trays, and keeps the order open until then" {
+  var game = new_game([(20, 79, 61), (20, 79, 60), (20, 79, 24), (20, 79, 35)])
+  game.order(:wedding)
+  game.win_all("ann")
+  expect game.say("ann", "orders").lines()[1] == "wedding  12    7       9:00"
+  expect game.say("ann", "deliver 2 bakery").starts_with("NO No such caterer")
+  expect game.say("bob", "deliver 2 wedding") == "NO That cart isn't yours."
+
+  before = game.purse("ann")
+  expect game.say("ann", "deliver 1 wedding")
+    == "OK The wedding counts 61 eggs, and pays you 183 coins. One egg left over!"
+  expect game.say("ann", "deliver 4 wedding").ends_with("105 coins. 11 eggs are left over.")
+  expect game.say("ann", "deliver 2 wedding").ends_with("420 coins. Every tray is full!")
+  expect game.say("ann", "deliver 3 wedding").starts_with("NO No such caterer")
+  expect game.purse("ann") == before + 183 + 105 + 420
+}
+
+test "the notebook shows which orders a cart may fill, while they're open" {
+  var game = new_game([(20, 79, 60)])
+  for caterer in [Caterer.palace, Caterer.circus, Caterer.hospital] { game.order(caterer) }
+
+  game.win_all("ann")
+  for line in ["pack 1 3", "pack 1 5"] { _ = game.say("ann", line) }
+
+  expect game.say("ann", "notebook 1")
+    .ends_with("30 45 60 75\n  fills trays: circus 1 of 4, palace for sure\nOK")
+  _ = game.wait(9m)
+  expect game.say("ann", "notebook 1").ends_with("30 45 60 75\nOK")
+  expect game.say("ann", "deliver 1 palace").starts_with("NO No such caterer")
+}
