@@ -4,6 +4,7 @@ import ./clues
 import ./protocol { Command, Query }
 import ./state { State }
 import ./terms { Name }
+import ./traders
 import ./views
 import ./yard
 
@@ -11,6 +12,8 @@ pub fn look(state: State, now: Moment, name: Name, query: Query) -> Text {
   match query {
     :help => protocol.help()
     :market => views.market(state, now, name)
+    :me => views.standing(state, name)
+    :top => views.best_traders(state)
     :orders => views.orders(state, now)
     :notebook => views.whole_notebook(state, now, name)
     :notebook_page(id) => views.notebook_page(state, now, name, id)
@@ -31,5 +34,6 @@ pub fn run(edit state: State, now: Moment, name: Name, command: Command) -> Text
     :combine(first, second) => yard.combine(edit state, name, first, second)
     :deliver(id, caterer) => yard.deliver(edit state, now, name, id, caterer)
     :sell(id) => yard.sell_to_grocer(edit state, name, id)
+    :sweep => traders.sweep(edit state, now, name)
   }
 }

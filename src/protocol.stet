@@ -3,7 +3,15 @@ import ./caterers { Caterer }
 import ./refusal { Refusal }
 import ./terms { BoxSize, CartId, Price }
 
-pub type Query = help | market | notebook | notebook_page(CartId) | clues(CartId?) | orders
+pub type Query =
+  | help
+  | market
+  | notebook
+  | notebook_page(CartId)
+  | clues(CartId?)
+  | orders
+  | me
+  | top
 
 pub type Command =
   | pack(CartId, BoxSize)
@@ -15,6 +23,7 @@ pub type Command =
   | combine(CartId, CartId)
   | sell(CartId)
   | deliver(CartId, Caterer)
+  | sweep
 
 pub type Request = query(Query) | command(Command) | quit
 
@@ -33,12 +42,21 @@ const commands: List<(Text, Text)> = [
   ("combine CART CART", "tip two of your carts together, for good"),
   ("sell CART", "sell your cart to the grocer, at {terms.grocer_price} coins an egg"),
   ("deliver CART CATERER", "sell it to a caterer, who pays extra if no egg is left over"),
+  ("me", "see what you have"),
+  ("top", "see who has filled trays with the most eggs"),
+  ("sweep", "earn a fresh start, if you're ruined"),
   ("help", "see this again"),
   ("quit", "leave, keeping all that you have"),
 ]
 
 pub fn help() -> Text {
-  var text = ""
+  var text = """
+    Nobody may count a covered cart, but a packer will tell you what it leaves over in
+    boxes of one size. Put a few such clues together, bid on the carts that are worth it,
+    and combine them into loads that fill a caterer's trays exactly.
+
+
+    """
   for (form, purpose) in commands { text.add("{form.pad_end(22)}{purpose}\n") }
 
   "{text}OK"
@@ -71,6 +89,9 @@ fn parse_words(words: [Str]) -> Request? {
     ["sell", cart] => :command(:sell(try number(cart)))
     ["deliver", cart, caterer] =>
       :command(:deliver(try number(cart), Caterer.from_name(caterer) else fail Refusal.no_order))
+    ["me"] => :query(:me)
+    ["top"] => :query(:top)
+    ["sweep"] => :command(:sweep)
     ["help"] => :query(:help)
     ["quit"] => :quit
     else => none

@@ -2,6 +2,7 @@
 // how many eggs a cart holds.
 import ./cart
 import ./terms { Coins, coins_text }
+import ./traders
 
 pub type Refusal =
   | unknown_command
@@ -24,6 +25,8 @@ pub type Refusal =
   | same_cart
   | load_too_large
   | no_order
+  | not_ruined
+  | swept_lately
 
 pub fn Refusal.message(self) -> Text {
   match self {
@@ -47,5 +50,7 @@ pub fn Refusal.message(self) -> Text {
     :same_cart => "That takes two different carts."
     :load_too_large => "One load can be made of at most {cart.max_farm_carts} carts."
     :no_order => "No such caterer has an order open. Try `orders`."
+    :not_ruined => "Sweeping is for traders with no carts, no bids and under {coins_text(traders.fresh_start_coins)}."
+    :swept_lately => "The market is still clean from last time. Try later."
   }
 }

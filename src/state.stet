@@ -10,7 +10,20 @@ import ./terms { BoxSize, CartId, Coins, Name }
 
 pub const max_traders = 100_000
 
-pub data Trader { key_hash: [u8; 32], coins: Coins }
+pub data Trader {
+  key_hash: [u8; 32],
+  coins: Coins,
+  score: Int = 0,  // the eggs that they've delivered in full trays
+  last_swept: Moment? = none,
+}
+
+pub data TraderIndexes { score: store.Index<Int> }
+
+pub TraderIndexes is store.Indexes<Name, Trader> {
+  fn add_keys(edit self, _name: Name, trader: Trader) {
+    if trader.score > 0 { @score.add(trader.score) }
+  }
+}
 
 pub data Order { caterer: Caterer, closes: Moment }
 pub data Owner { name: Name }
@@ -21,7 +34,8 @@ pub OwnerIndexes is store.Indexes<CartId, Owner> {
 }
 
 pub type State {
-  pub traders: store.Table<Name, Trader> = store.Table(max_rows: max_traders),
+  pub traders: store.Table<Name, Trader, store.InMemory, TraderIndexes> =
+    store.Table(max_rows: max_traders),
   pub carts: store.Table<CartId, Cart> = store.Table(),
   pub auctions: store.Table<CartId, Auction> = store.Table(),
   pub owners: store.Table<CartId, Owner, store.InMemory, OwnerIndexes> = store.Table(),
@@ -72,6 +86,10 @@ pub fn State.cart(self, id: CartId) -> Cart {
 
 pub fn State.carts_of(self, name: Name) -> List<CartId> {
   @owners.all_with_key(it => it.name, name).keys()
+}
+
+pub fn State.held_for_bids(self, name: Name) -> Int {
+  @auctions.all().values().sum(auction => auction.bid_of(name) else 0)
 }
 
 pub fn State.remove_cart(edit self, id: CartId) -> Cart {

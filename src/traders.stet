@@ -2,9 +2,11 @@
 import sha256
 import ./refusal { Refusal }
 import ./state { max_traders, State, Trader }
-import ./terms { Coins, Name }
+import ./terms { Coins, coins_text, Name }
 
 const starting_coins = 3_000
+pub const fresh_start_coins = 500  // enough for the smallest carts, and some clues
+const time_between_sweeps = 10m
 
 // Only a hash of the key is saved, so the data folder doesn't give anyone's key away.
 pub fn join(edit state: State, name: Name, key: Str) {
@@ -19,18 +21,23 @@ pub fn has_key(state: State, name: Name, key: Str) -> Bool {
   sha256.constant_time_eq(trader.key_hash, sha256.sha256(key))
 }
 
-pub fn purse(state: State, name: Name) -> Coins {
-  state.traders.get(name)?.coins else panic("a trader is never removed")
+pub fn account(state: State, name: Name) -> Trader {
+  state.traders.get(name) else panic("a trader is never removed")
 }
+
+fn update(edit state: State, name: Name, make_edit: fn(edit Trader)) {
+  if not state.traders.update(name, make_edit) { panic("a trader is never removed") }
+}
+
+pub fn purse(state: State, name: Name) -> Coins { account(state, name).coins }
 
 pub fn debit(edit state: State, name: Name, coins: Coins) {
   if coins > purse(state, name) { fail Refusal.too_poor(coins) }
-  _ = state.traders.update(name, trader => { trader.coins -= coins })
+  update(edit state, name, trader => { trader.coins -= coins })
 }
 
 pub fn credit(edit state: State, name: Name, coins: Coins) {
-  is_known = state.traders.update(name, trader => { trader.coins += coins })
-  if not is_known { panic("a trader is never removed") }
+  update(edit state, name, trader => { trader.coins += coins })
 }
 
 pub fn pay_town(edit state: State, name: Name, coins: Coins) {
@@ -41,4 +48,21 @@ pub fn pay_town(edit state: State, name: Name, coins: Coins) {
 pub fn earn_from_town(edit state: State, name: Name, coins: Coins) {
   state.add_to_town(-coins)
   credit(edit state, name, coins)
+}
+
+pub fn add_score(edit state: State, name: Name, eggs: Int) {
+  update(edit state, name, trader => { trader.score += eggs })
+}
+
+// Gives a ruined trader a way back into the game.
+pub fn sweep(edit state: State, now: Moment, name: Name) -> Text {
+  Trader { coins, last_swept, .. } = account(state, name)
+  has_stake = state.held_for_bids(name) > 0 or not state.carts_of(name).is_empty()
+  if has_stake or coins >= fresh_start_coins { fail Refusal.not_ruined }
+  if last_swept is some(last) and now < last + time_between_sweeps { fail Refusal.swept_lately }
+
+  wage = fresh_start_coins - coins
+  earn_from_town(edit state, name, wage)
+  update(edit state, name, trader => { trader.last_swept = now })
+  "OK You sweep the market for {coins_text(wage)}, and now have {fresh_start_coins}."
 }

@@ -9,6 +9,7 @@ import ./terms { CartId, coins_text, Name }
 import ./traders
 
 const line_width = 80
+const traders_ranked = 10
 
 fn time_left(now: Moment, end: Moment) -> Text {
   seconds = max((end - now).ms().ceil_div(1_000), 0)
@@ -42,6 +43,28 @@ pub fn orders(state: State, now: Moment) -> Text {
 
   "{unicode.format_table(rows, [])}OK If any egg is left over, they pay only {caterers.ragged_price} "
     + "an egg. The grocer pays {terms.grocer_price}."
+}
+
+pub fn standing(state: State, name: Name) -> Text {
+  trader = traders.account(state, name)
+  carts = state.carts_of(name).map(id => "{id}")
+  """
+    Purse: {coins_text(trader.coins)}
+    Set aside for bids: {coins_text(state.held_for_bids(name))}
+    Carts: {if carts.is_empty() { "none" } else { carts.join(" ") }}
+    Eggs in full trays: {trader.score.with_commas()}
+    OK
+    """
+}
+
+// This doesn't rank by coins, since a purse that everyone could watch would give away sealed bids.
+pub fn best_traders(state: State) -> Text {
+  best = state.traders.all_by(it => it.score).reversed().limit(traders_ranked).to_list()
+  if best.is_empty() { return "OK Nobody has filled a tray yet." }
+  var rows: List<List<Text>> = [["TRADER", "EGGS IN FULL TRAYS"]]
+  for (name, trader) in best { rows.push([name, trader.score.with_commas()]) }
+
+  "{unicode.format_table(rows, [])}OK"
 }
 
 fn carts_of_interest(state: State, name: Name) -> List<CartId> {

@@ -43,7 +43,10 @@ pub fn deliver(edit state: State, now: Moment, name: Name, id: CartId, caterer: 
   eggs = take_own_cart(edit state, name, id).uncover()
   coins = caterer.payment(eggs)
   traders.earn_from_town(edit state, name, coins)
-  if caterer.is_filled_by(eggs) { state.orders.remove(caterer.name) }
+  if caterer.is_filled_by(eggs) {
+    state.orders.remove(caterer.name)
+    traders.add_score(edit state, name, eggs)
+  }
 
   verdict = match eggs % caterer.tray {
     0 => "Every tray is full!"

@@ -1,0 +1,41 @@
+import ./fixtures { new_game }
+import ./caterers
+
+test "a trader with nothing left can sweep for a fresh start, every ten minutes" {
+  var game = new_game([(20, 80, 61)])
+  refused = "NO Sweeping is for traders with no carts, no bids and under 500 coins."
+  expect game.say("ann", "sweep") == refused
+
+  pay_town(edit game.state, "ann", 2_600)
+  _ = game.say("ann", "bid 1 200")
+  expect game.say("ann", "sweep") == refused
+  _ = game.wait(1m)
+  expect game.say("ann", "sweep") == refused
+  _ = game.say("ann", "sell 1")
+  expect game.say("ann", "sweep") == "OK You sweep the market for 56 coins, and now have 500."
+
+  pay_town(edit game.state, "ann", 500)
+  _ = game.wait(599s)
+  expect game.say("ann", "sweep") == "NO The market is still clean from last time. Try later."
+  _ = game.wait(1s)
+  expect game.say("ann", "sweep") == "OK You sweep the market for 500 coins, and now have 500."
+}
+
+test "the best traders are those who have filled trays with the most eggs" {
+  var game = new_game([(20, 80, 24), (20, 80, 60), (20, 80, 73), (20, 80, 30)])
+  for caterer in [caterers.Caterer.bakery, caterers.Caterer.wedding] { game.order(caterer) }
+
+  expect game.say("cy", "top") == "OK Nobody has filled a tray yet."
+  for (name, id) in [("ann", 1), ("bob", 2), ("cy", 3), ("cy", 4)] {
+    _ = game.say(Name(name), "bid {id} 200")
+  }
+
+  expect game.say("cy", "me")
+    == "Purse: 2,600 coins\nSet aside for bids: 400 coins\nCarts: none\nEggs in full trays: 0\nOK"
+  _ = game.wait(1m)
+  expect game.say("cy", "me").contains("bids: 0 coins\nCarts: 3 4\n")
+  _ = game.say("cy", "deliver 3 bakery")
+  _ = game.say("ann", "deliver 1 bakery")
+  _ = game.say("bob", "deliver 2 wedding")
+  expect game.say("cy", "top") == "TRADER  EGGS IN FULL TRAYS\nbob     60\nann     24\nOK"
+}
