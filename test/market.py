@@ -1,0 +1,143 @@
+#!/usr/bin/env python3
+# Plays the built server over real sockets: a crowd on one cart, and the largest load.
+import os
+import re
+import socket
+import subprocess
+import time
+from concurrent.futures import ThreadPoolExecutor
+
+PORT = int(os.environ["PORT"])
+BOXES = range(2, 13)
+
+
+def start(data, pace):
+    flags = ["--listen", f"127.0.0.1:{PORT}", "--data", data, "--pace", str(pace)]
+    server = subprocess.Popen([os.environ["PROGRAM"], *flags], stdout=subprocess.PIPE)
+    assert server.stdout.readline().startswith(b"listening")
+    return server
+
+
+def crash(server):
+    server.kill()
+    server.wait()
+
+
+class Trader:
+    def __init__(self, first_line):
+        self.file = socket.create_connection(("127.0.0.1", PORT), timeout=60).makefile("rw")
+        self.reply()
+        self.login = self.ask(first_line)[0].partition("way back in: ")[2]
+
+    def reply(self):
+        lines = []
+        while not lines or lines[-1][:2] not in ("OK", "NO", "??"):
+            line = self.file.readline()
+            assert line, "the server closed the connection"
+            if not line.startswith("* "):
+                lines.append(line.rstrip("\n"))
+        return lines
+
+    def attempt(self, line):
+        self.file.write(line + "\n")
+        self.file.flush()
+        return self.reply()
+
+    def ask(self, line):
+        lines = self.attempt(line)
+        assert lines[-1].startswith("OK"), (line, lines)
+        return lines
+
+    def market(self):
+        while len(lines := self.ask("market")) == 2:  # The first carts may not be in yet.
+            time.sleep(0.05)
+        return [row.split() for row in lines[1:-1]]
+
+    def carts(self):
+        return re.findall(r"\d+", self.ask("me")[2])
+
+    def totals(self, cart):
+        page = " ".join(self.ask(f"notebook {cart}"))
+        runs = re.search(r"possible totals?:([-\d ]+)", page)[1].split()
+        ends = [[int(end) for end in run.split("-")] for run in runs]
+        return [total for pair in ends for total in range(pair[0], pair[-1] + 1)]
+
+
+def crowd(size):
+    def play(number):
+        trader = Trader(f"join t{number}")
+        trader.market()
+        for box in BOXES:
+            trader.ask(f"pack 5 {box}")
+            trader.ask(f"offer 5 {box} {1 + number}")
+        trader.ask(f"bid 5 {2000 + number % 500}")
+        return trader
+
+    server = start("crowd", 3600)
+    try:
+        began = time.time()
+        with ThreadPoolExecutor(100) as pool:
+            traders = list(pool.map(play, range(size)))
+        print(f"{size} traders each bought and offered every clue in {time.time() - began:.1f} s")
+        answer = traders[0].totals(5)
+        assert len(answer) == 1 and all(trader.totals(5) == answer for trader in traders)
+
+        crash(server)
+        server = start("crowd", 3600)
+        last = Trader(traders[-1].login)
+        assert last.totals(5) == answer
+        assert last.market()[4][5:] == [str(size), str(2000 + (size - 1) % 500)]
+        server.terminate()
+        assert server.wait(20) == 0
+    finally:
+        crash(server)
+
+
+def largest_load():
+    server = start("load", 1)
+    try:
+        # Friends pay Ann for a clue, so that she can afford sixteen carts.
+        ann = Trader("join ann")
+        cart = ann.market()[-1][0]
+        ann.ask(f"bid {cart} 2500")
+        ann.ask(f"pack {cart} 2")
+        ann.ask(f"offer {cart} 2 3000")
+        for number in range(15):
+            Trader(f"join friend{number}").ask(f"buy {cart} 2 3000")
+
+        while len(ann.carts()) < 16:
+            for row in ann.market():
+                if row[6] == "-":
+                    ann.attempt(f"bid {row[0]} {row[4]}")  # It may have just left.
+            time.sleep(0.5)
+
+        parts = ann.carts()[:16]
+        eggs = 0
+        for part in parts:
+            for box in (7, 9, 11):
+                ann.ask(f"pack {part} {box}")
+            [count] = ann.totals(part)
+            eggs += count
+
+        load = parts[0]
+        for part in parts[1:]:
+            load = re.search(r"cart (\d+)", ann.ask(f"combine {load} {part}")[-1])[1]
+
+        crash(server)
+        server = start("load", 1)
+        ann, stranger = Trader(ann.login), Trader("join stranger")
+        assert ann.totals(load) == [eggs]
+
+        began = time.time()
+        blind = stranger.totals(load)
+        print(f"a notebook listed {len(blind)} totals in {time.time() - began:.3f} s")
+        heading = stranger.ask(f"notebook {load}")[0]
+        fewest, most = map(int, re.search(r"(\d+) to (\d+) eggs", heading).groups())
+        assert blind == list(range(fewest, most + 1))
+        assert f"counts {eggs:,} eggs" in ann.ask(f"sell {load}")[-1]
+    finally:
+        crash(server)
+
+
+crowd(int(os.environ.get("CROWD", 300)))
+largest_load()
