@@ -49,16 +49,21 @@ fn join(edit connection: listener.Connection, word: Str) -> Name? {
   }
 
   key = codec.hex(Random.bytes(16))
+  key_line = "Keep this line, which is your only way back in: login {name} {key}\n"
   database.change(rules.no_caller(), (state, _) => traders.join(edit state, name, key)) catch e {
     match e {
       Refusal(refusal) => connection.send("NO {refusal.message()}\n")
-      error.Error(failure) => connection.send("{report_unsaved(failure)}\n")
+      error.Error(failure) => {
+        // If the name may have been saved, then so may this key.
+        if not failure.had_no_effect() { connection.send(key_line) }
+        connection.send("{report_unsaved(failure)}\n")
+      }
     }
 
     return none
   }
 
-  connection.send("Keep this line, which is your only way back in: login {name} {key}\n")
+  connection.send(key_line)
   name
 }
 

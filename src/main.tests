@@ -1,6 +1,8 @@
 // These tests run the real main on a simulated network, disk and clock.
 import tasks
-import server/scenarios { checkpoint, power_loss, send_sigterm, start, wait, write_bytes }
+import server/scenarios {
+  checkpoint, power_loss, send_sigterm, set_disk_fault, start, wait, write_bytes,
+}
 
 with scenarios
 
@@ -36,6 +38,19 @@ test "a trader's key works after a power failure, and no other key does" {
     reply = write_bytes("thief", "login ann {bobs_key}\n", 1s)
     expect reply.bytes().ends_with("NO That name and key don't match. Goodbye.\n")
     expect reply.is_closed()
+  })
+}
+
+test "a join that may have been saved still gives the key" {
+  with_server(() => {
+    _ = join("bob")
+    set_disk_fault(:full)
+    expect send("ann", "join ann")
+      .ends_with("back.\nNO The market can't save anything just now. Try again.\n")
+
+    set_disk_fault(:error)
+    reply = send("ann", "join ann")
+    expect reply.starts_with("Keep this line") and reply.contains("\n?? ")
   })
 }
 
