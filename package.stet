@@ -5,3 +5,7 @@ limits src/main.stet
   may listen on $--listen
   may read $BACKUP_SENT
   may edit $--data, data
+
+  // A cart is counted only as it leaves the game, and only paying gets a clue.
+  only src/bidding, src/yard may use src/cart.Cart.uncover
+  only src/clues may use src/cart.Cart.pack, src/cart.Cart.copy_clue

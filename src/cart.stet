@@ -45,6 +45,7 @@ pub spec fn Cart.count(self) -> Int { @eggs }
 
 pub fn Cart.from_farm(id: CartId, fewest: FarmEggs, most: FarmEggs, eggs: FarmEggs) -> Cart {
   require fewest <= eggs <= most
+  claim result.count() == eggs and every name: Name { result.clues_of(name).is_empty() }
 
   Cart { id, fewest, most, eggs }
 }

@@ -79,6 +79,14 @@ pub proof fn true_count_is_listed(cart: Cart, name: Name) {
   }
 }
 
+// Combining loses nothing that a trader knew, and tells them nothing new.
+pub proof fn knowledge_is_carried_forward(first: Cart, second: Cart, name: Name, total: Int) {
+  claim if cart.combine(0, first, second) is some(both) {
+    totals(both, name).has(total)
+      == any share in totals(first, name) { totals(second, name).has(total - share) }
+  }
+}
+
 // True if two carts differ only in their counts and in other traders' clues.
 pub spec fn look_alike(a: Cart, b: Cart, name: Name) -> Bool {
   a.fewest == b.fewest
