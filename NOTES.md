@@ -1,7 +1,8 @@
 # Notes
 
 ## Open questions
-- SPEC.md doesn't say who may open an account. Anyone who can reach the server may, so one person can take several names and pass their starting coins to one of them by selling clues.
+- SPEC.md doesn't say who may open an account. Anyone who can reach the server may, so one person can take several names and pass their starting coins to one of them by selling clues. A lost key can't be recovered, and a name is never freed.
+- SPEC.md gives no end to the game, so the market runs for good, and scores never reset.
 
 ## What must always hold
 1. Every certified remainder is true of the cart it names.
@@ -11,3 +12,21 @@
 5. The highest bid wins the cart, and I never pay more than I agreed to, for a cart or a clue.
 6. No coin goes missing, and nobody but me can spend my coins or sell my carts.
 7. A trade that was confirmed to me is kept, even if the server crashes.
+
+## Other rules
+- Five carts are on sale at a time. Each shows a range, and every count in it is equally likely.
+- A cart's reserve is the grocer's price for the middle of its range.
+- A bid's coins are set aside until the cart leaves. Others see how many bids there are, and then the winner and the price.
+- A tie between bids or offers goes to the earlier one, and changing yours makes it the latest.
+- An auction whose time ran out while the server was down is settled when it starts again. Carts and orders keep their deadlines if `--pace` or the clock is changed.
+- A cart that's won stays covered. Only its owner can have it packed, but anyone can still trade clues about it, and read their own notebook for it.
+- A clue's seller keeps it, and its buyer may sell it on. Nobody can pay for a clue that they already hold, but they can pay for one that their other clues imply.
+- Only the first offer of each clue is announced. A sale is told only to its seller.
+- Combining makes a cart with a new number, and ends the offers about its two parts. Everyone's clues about the parts still count in their notebooks.
+- Four caterers have orders at a time, each for 10 to 19 times the pace. A caterer takes any load, but only an exact one ends the order.
+- A cart's count is announced when it's sold to the grocer or a caterer, or leaves unsold.
+- `sweep` tops a purse up to 500 coins, at most every ten minutes, for a trader with no carts and no bids.
+- News isn't kept for traders who are away. One who falls 1,000 notices behind is told that they missed some.
+- A name is 1 to 16 ASCII letters or digits, and case is ignored everywhere. A trader may be connected more than once.
+- Before signing in, a wrong key, a line that isn't a command or five silent minutes closes the connection. A line over 256 bytes always does.
+- The quotas are 100,000 traders, 100 joins an hour from one address other than the server's own, 16 farm carts in a load, and 1,000,000 coins for a bid or a clue. A trader who owns 50 carts can't bid. After a burst of 100, a connection is slowed to 20 commands a second.
