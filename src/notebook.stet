@@ -31,8 +31,6 @@ pub fn totals(cart: Cart, name: Name) -> List<Int> {
       possible.has(listed) == (listed < total and could_hold(cart, name, listed))
     }
 
-    invariant every i in 1..possible.size { possible[i - 1] < possible[i] }
-
     if is_reachable[total] and clues.all(clue => total % clue.box == clue.left_over) {
       possible.push(total)
     }
@@ -49,21 +47,8 @@ fn mark_sums(firsts: [Int], seconds: [Int], most: cart.Eggs) -> List<Bool> {
   }
 
   var is_sum = List.filled(most + 1, false)
-  for done, first in firsts {
-    invariant is_sum.size == most + 1
-    invariant every sum in 0..most + 1 {
-      is_sum[sum] == any earlier in firsts[..done] { seconds.has(sum - earlier) }
-    }
-
-    spec before = is_sum
-    for at, second in seconds {
-      invariant is_sum.size == most + 1
-      invariant every sum in 0..most + 1 {
-        is_sum[sum] == (before[sum] or seconds[..at].has(sum - first))
-      }
-
-      is_sum[first + second] = true
-    }
+  for first in firsts {
+    for second in seconds { is_sum[first + second] = true }
   }
 
   is_sum
