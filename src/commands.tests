@@ -3,6 +3,7 @@
 import random
 import ./cart { FarmEggs }
 import ./fixtures { Game, new_game }
+import ./terms { Coins }
 
 const players: List<Name> = ["ann", "bob", "cy"]
 
@@ -16,11 +17,16 @@ data Model {
   farms: List<Farm>,
   loads: Map<Int, Load>,
   next_id: Int,
-  purses: List<Int> = [3_000, 3_000, 3_000],
+  purses: List<Int>,
+  scores: List<Int> = [0, 0, 0],
+  minute: Int = 0,
+  swept_at: Map<Int, Int> = Map(),
   facts: List<Fact> = [],
   asks: List<Ask> = [],
   promises: List<Promise> = [],
   bakery_waits: Bool = true,
+  // How often a game has reached a tie, or a purse that's too light.
+  rare_cases: Map<Text, Int> = Map(),
 }
 
 fn Model.eggs(self, farms: [Int]) -> Int { farms.sum(farm => @farms[farm].eggs) }
@@ -51,8 +57,41 @@ fn Model.possible(self, player: Int, load: Load) -> List<Int> {
   Set.of(fitting.map(guess => guess.sum())).keys().sorted()
 }
 
+fn Model.set_aside(self, player: Int) -> Int {
+  @promises.filter(each => each.bidder == player).sum(each => each.coins)
+}
+
+fn Model.owned(self, player: Int) -> List<Int> {
+  @loads.keys().filter(id => @loads[id].owner == player).sorted()
+}
+
 // Returns how the reply should end, or none if the command should be refused.
 fn Model.play(edit self, player: Int, verb: Str, id: Int, other: Int, coins: Int) -> Text? {
+  var next = copy self
+  ending = try if verb == "sweep" {
+    next.sweep(player)
+  } else {
+    next.trade(player, verb, id, other, coins)
+  }
+
+  if next.purses[player] < 0 {
+    @rare_cases.increment("too poor")
+    return none
+  }
+
+  self = next
+  ending
+}
+
+fn Model.sweep(edit self, player: Int) -> Text? {
+  if @purses[player] >= 500 or @set_aside(player) > 0 or @owned(player).size > 0 { return none }
+  if @swept_at.get(player) is some(last) and @minute - last < 10 { return none }
+  @swept_at[player] = @minute
+  @purses[player] = 500
+  "and now have 500."
+}
+
+fn Model.trade(edit self, player: Int, verb: Str, id: Int, other: Int, coins: Int) -> Text? {
   load = copy try @loads.get(id)
   eggs = @eggs(load.farms)
   fact = Fact { holder: player, farms: load.farms, box: other }
@@ -65,6 +104,7 @@ fn Model.play(edit self, player: Int, verb: Str, id: Int, other: Int, coins: Int
       } else {
         fair = @asks.filter(ask => ask.id == id and ask.box == other and ask.price <= coins)
         ask = try fair.sorted_by(each => each.price).first()
+        if fair.count(each => each.price == ask.price) > 1 { @rare_cases.increment("tied offers") }
         @purses[player] -= ask.price
         @purses[ask.seller] += ask.price
       }
@@ -76,6 +116,14 @@ fn Model.play(edit self, player: Int, verb: Str, id: Int, other: Int, coins: Int
       if not @facts.has(fact) { return none }
       @asks.retain(ask => (ask.seller, ask.id, ask.box) != (player, id, other))
       @asks.push(Ask { seller: player, id, box: other, price: coins })
+    }
+    "withdraw" => {
+      at = try @asks.find_where(ask => (ask.seller, ask.id, ask.box) == (player, id, other))
+      _ = @asks.remove(at)
+    }
+    "retract" => {
+      at = try @promises.find_where(each => (each.bidder, each.id) == (player, id))
+      @purses[player] += @promises.remove(at).coins
     }
     "bid" => {
       if load.owner is not none or coins < @reserve(id) { return none }
@@ -97,7 +145,11 @@ fn Model.play(edit self, player: Int, verb: Str, id: Int, other: Int, coins: Int
     else => {
       if load.owner != player or (verb == "deliver" and not @bakery_waits) { return none }
       price = if verb == "sell" { 4 } else if eggs % 6 == 0 { 5 } else { 3 }
-      if price == 5 { @bakery_waits = false }
+      if price == 5 {
+        @bakery_waits = false
+        @scores[player] += eggs
+      }
+
       @purses[player] += price * eggs
       @loads.swap_remove(id)
     }
@@ -112,12 +164,44 @@ fn Model.close_auctions(edit self) {
     for bid in bids { @purses[bid.bidder] += bid.coins }
 
     if bids.first() is some(best) {
+      if bids.get(1)?.coins == best.coins { @rare_cases.increment("tied bids") }
       @purses[best.bidder] -= bids.get(1)?.coins else @reserve(id)
       @loads[id] = Load { farms: [id - 1], owner: best.bidder }
     } else {
       @loads.swap_remove(id)
     }
   }
+
+  @promises.clear()
+}
+
+// The numbers that `me` should show.
+fn Model.standing(self, player: Int) -> List<Int> {
+  [@purses[player], @set_aside(player)] + @owned(player) + [@scores[player]]
+}
+
+// The rows that `clues CART` should show.
+fn Model.best_offers(self, player: Int, id: Int) -> List<Text> {
+  var rows = List<Text>()
+  for box in 2..=12 {
+    asks = @asks.filter(ask => ask.id == id and ask.box == box).sorted_by(ask => ask.price)
+    best = asks.first() else continue
+    own = asks.first_where(ask => ask.seller == player).map(ask => "{ask.price}") else "-"
+    rows.push("{id} {box} {best.price} {players[best.seller]} {own}")
+  }
+
+  rows
+}
+
+fn numbers_in(reply: Str) -> List<Int> {
+  plain = reply.replace(",", "")
+  plain.words().filter_map(word => word.to_int())
+}
+
+// Returns a listing's rows, with one space between their cells.
+fn rows_in(reply: Str) -> List<Text> {
+  lines = reply.lines()
+  lines[1..max(lines.size - 1, 1)].map(line => line.words().list().join(" "))
 }
 
 // Reads the totals back from a page of the notebook.
@@ -136,10 +220,11 @@ fn listed_totals(page: Str) -> List<Int> {
 
 fn line_for(verb: Str, id: Int, other: Int, coins: Int) -> Text {
   match verb {
-    "pack" | "combine" => "{verb} {id} {other}"
+    "pack" | "withdraw" | "combine" => "{verb} {id} {other}"
     "offer" | "buy" => "{verb} {id} {other} {coins}"
     "bid" => "bid {id} {coins}"
     "deliver" => "deliver {id} bakery"
+    "sweep" => "sweep"
     else => "{verb} {id}"
   }
 }
@@ -159,46 +244,72 @@ fn game_with(farms: [Farm]) -> Game {
   game
 }
 
+// The last two come late in a game, so that there are carts left to combine.
+const move_verbs: List<Text> = [
+  "pack", "pack", "offer", "offer", "offer", "withdraw", "buy", "buy", "bid", "bid", "bid",
+  "retract", "combine", "combine", "sweep", "sell", "deliver",
+]
+
+fn expect_same_views(edit game: Game, model: Model) {
+  for viewer, name in players {
+    expect numbers_in(game.say(name, "me")) == model.standing(viewer)
+    for id, load in model.loads {
+      expect listed_totals(game.say(name, "notebook {id}")) == model.possible(viewer, load)
+      expect rows_in(game.say(name, "clues {id}")) == model.best_offers(viewer, id)
+    }
+  }
+}
+
 test "the market agrees with a plain model" {
-  var accepted = Map<Text, Int>()
-  for seed in 0..60 {
+  var reached = Map<Text, Int>()
+  for seed in 0..180 {
     var rng = random.new(seed)
     farms = random_farms(edit rng)
     var game = game_with(farms)
+
+    // In every other game, Bob and Cy are nearly ruined.
+    purses: List<Int> = if seed % 2 == 0 { [3_000, 3_000, 3_000] } else { [3_000, 499, 20] }
+    for player, name in players {
+      traders.pay_town(edit game.state, name, Coins(3_000 - purses[player]))
+    }
+
     loads = Map.of([0, 1, 2, 3], farm => (farm + 1, Load { farms: [farm] }))
-    var model = Model { farms, loads, next_id: 5 }
-    for step in 0..150 {
-      if step == 50 {
+    var model = Model { farms, loads, next_id: 5, purses }
+
+    // In the later games, everyone deals in one size of box at few prices, so offers often tie.
+    (boxes, prices, anns_extra_share) = if seed < 60 { (3, 3, 0.5) } else { (1, 2, 0.0) }
+    for step in 0..270 {
+      if step == 80 {
         _ = game.wait(1m)
+        model.minute = 1
         model.close_auctions()
+      } else if step == 240 {
+        _ = game.wait(9m)
+        model.minute = 10
+        model.bakery_waits = false
       }
 
-      verbs = [
-        "pack", "offer", "offer", "buy", "buy", "bid", "bid", "combine", "combine", "sell",
-        "deliver",
-      ]
-      verb = verbs[rng.below(if step < 120 { 9 } else { 11 })]
-      player = if rng.chance(0.5) { 0 } else { rng.below(3) }
+      verb = move_verbs[rng.below(if step < 190 { move_verbs.size - 2 } else { move_verbs.size })]
+      player = if rng.chance(anns_extra_share) { 0 } else { rng.below(3) }
       id = 1 + rng.below(model.next_id)
-      other = if verb == "combine" { 1 + rng.below(model.next_id) } else { 2 + rng.below(3) }
-      coins = if verb == "bid" { 40 * (1 + rng.below(4)) } else { 1 + rng.below(3) }
+      other = if verb == "combine" { 1 + rng.below(model.next_id) } else { 2 + rng.below(boxes) }
+      coins = if verb == "bid" { 40 * (1 + rng.below(4)) } else { 1 + rng.below(prices) }
 
       reply = game.say(players[player], line_for(verb, id, other, coins))
       ending = model.play(player, verb, id, other, coins)
       expect reply.starts_with("NO") == (ending is none)
       expect game.purses() == model.purses
       expect reply.ends_with(ending else continue)
-      accepted.increment(verb)
-      for viewer, name in players {
-        for each, load in model.loads {
-          expect listed_totals(game.say(name, "notebook {each}")) == model.possible(viewer, load)
-        }
-      }
+      reached.increment(verb)
+      expect_same_views(edit game, model)
     }
+
+    for case, count in model.rare_cases { reached.get_or_insert(case, 0) += count }
   }
 
-  // The games have to reach every command.
-  expect accepted.size == 7 and accepted.all((_, count) => count >= 20)
+  // The games have to reach every command, and each rare case.
+  for verb in move_verbs { expect (reached.get(verb) else 0) >= 20 }
+  for case in ["tied bids", "tied offers", "too poor"] { expect (reached.get(case) else 0) >= 5 }
 }
 
 test "a trader with no clues sees the same, whatever the carts hold and others know" (seed: u32) {
