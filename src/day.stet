@@ -41,6 +41,12 @@ pub fn advance(edit state: State, now: Moment, pace: Duration) {
 }
 
 fn random_cart(id: CartId) -> Cart {
+  // **Fair counts.** The count has a draw of its own, over the whole of a wide range.
+  claim result.most - result.fewest >= 25
+  claim last Random.below(choices) returned drawn
+    and choices == result.most - result.fewest + 1
+    and result.count() == result.fewest + drawn
+
   smallest = Load.all[Random.below(Load.all.size)].smallest
   fewest = smallest + Random.below(smallest)
   most = fewest + smallest + Random.below(smallest)
