@@ -1,5 +1,7 @@
 // These tests run the real main on a simulated network, disk and clock.
+import net
 import tasks
+import server/listener
 import server/scenarios {
   checkpoint, power_loss, send_sigterm, set_disk_fault, start, wait, write_bytes,
 }
@@ -38,6 +40,7 @@ test "a trader's key works after a power failure, and no other key does" {
     reply = write_bytes("thief", "login ann {bobs_key}\n", 1s)
     expect reply.bytes().ends_with("NO That name and key don't match. Goodbye.\n")
     expect reply.is_closed()
+    expect ask("stranger", "login cy {bobs_key}") == "NO That name and key don't match. Goodbye."
   })
 }
 
@@ -70,6 +73,45 @@ test "when several ask for one name at once, one gets it" {
     replies = simulate(only: [], () => tasks.map_index(3, i => ask("client-{i}", "join ann")))
     expect replies.count(reply => reply.starts_with("OK")) == 1
     expect replies.count(reply => reply == "NO That name is taken.") == 2
+  })
+}
+
+// Asks for a name from another machine, and returns the verdict.
+fn join_from(machine: Str, name: Str) -> Text {
+  scenarios.host(machine).run_function(() => {
+    socket = net.connect("server", 8090) catch _ { panic("the server isn't listening") }
+    var connection = listener.wrap_outgoing(socket.id(), 5s)
+    {
+      connection.send("join {name}\n")
+      var line = ""
+      while not line.starts_with("OK Welcome") and not line.starts_with("NO") {
+        line = connection.read_line(1_000).utf8_lossy()
+      }
+
+      line
+    } catch _ {
+      panic("the server didn't answer")
+    }
+  })
+}
+
+test "one address can join a hundred times an hour, and the server's own has no limit" {
+  scenarios.run(main, settings: ["--listen", "0.0.0.0:8090"], () => {
+    refused = "NO Too many people have joined from your address. Try again later."
+    for n in 1..=100 { expect join_from("cafe", "guest{n}").starts_with("OK") }
+
+    expect join_from("cafe", "late") == refused
+    expect join_from("home", "ann").starts_with("OK")
+    wait(59m)
+    expect join_from("cafe", "late") == refused
+    wait(2m)
+    expect join_from("cafe", "late").starts_with("OK")
+
+    // These come last, since after them the simulator gives a remote client the loopback's key.
+    for n in 1..=101 {
+      expect ask("local", "join local{n}").starts_with("OK")
+      scenarios.close("local")
+    }
   })
 }
 

@@ -39,3 +39,15 @@ test "the best traders are those who have filled trays with the most eggs" {
   _ = game.say("bob", "deliver 2 wedding")
   expect game.say("cy", "top") == "TRADER  EGGS IN FULL TRAYS\nbob     60\nann     24\nOK"
 }
+
+test "the market has room for a hundred thousand traders, and no more" {
+  var state = State.new()
+  for n in 1..100_000 {
+    state.traders.insert(Name("t{n}"), Trader { key_hash: [0; 32], coins: 0 })
+  }
+
+  join(edit state, "last", "key")
+  expect join(edit state, "late", "key") fails Refusal.market_full
+  expect state.traders.size() == 100_000 and state.traders.max_rows >= 100_000
+  expect has_key(state, "last", "key") and not has_key(state, "late", "key")
+}
