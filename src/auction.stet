@@ -68,13 +68,15 @@ pub fn Auction.sale(self) -> Sale? {
       and (sale.price == @reserve or any rival in rivals { rival.coins == sale.price })
   }
 
-  var best = try @bids.first()
-  for done, bid in @bids {
-    invariant @bids.has(best) and every earlier in @bids[..done] { earlier.coins <= best.coins }
-
-    if bid.coins > best.coins { best = bid }
+  // **Tied bids.** A bid wins if it beats all the earlier ones, and no later one beats it.
+  claim every at, bid in @bids {
+    if (every i in 0..at { @bids[i].coins < bid.coins })
+        and every rival in @bids { rival.coins <= bid.coins } {
+      result?.winner == bid.bidder
+    }
   }
 
+  best = try @bids.max_by(bid => bid.coins)
   runner_up = @bids.filter(bid => bid.bidder != best.bidder).max_by(bid => bid.coins)
   Sale { winner: best.bidder, price: runner_up?.coins else @reserve }
 }

@@ -13,10 +13,16 @@ pub fn Stall.price_of(self, seller: Name) -> Price? {
   @offers.first_where(offer => offer.seller == seller)?.price
 }
 
-pub fn Stall.withdraw(edit self, seller: Name) { @offers.retain(offer => offer.seller != seller) }
+pub fn Stall.withdraw(edit self, seller: Name) {
+  claim @offers == (old @offers).filter(offer => offer.seller != seller)
+
+  @offers.retain(offer => offer.seller != seller)
+}
 
 // Replaces the seller's earlier offer.
 pub fn Stall.add(edit self, offer: Offer) {
+  claim @offers == (old @offers).filter(each => each.seller != offer.seller) + [offer]
+
   @withdraw(offer.seller)
   @offers.push(offer)
 }
@@ -29,6 +35,16 @@ pub fn Stall.cheapest(self, limit: Price = terms.max_price) -> Offer? {
     @offers.has(best)
       and best.price <= limit
       and every offer in @offers { best.price <= offer.price }
+  }
+
+  // **Tied offers.** An offer is chosen if it undercuts all the earlier ones, and no later one
+  // undercuts it.
+  claim every at, offer in @offers {
+    if offer.price <= limit
+        and (every i in 0..at { @offers[i].price > offer.price })
+        and every rival in @offers { rival.price >= offer.price } {
+      result == offer
+    }
   }
 
   best = try @offers.min_by(offer => offer.price)
