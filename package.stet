@@ -9,3 +9,6 @@ limits src/main.stet
   // A cart is counted only as it leaves the game, and only paying gets a clue.
   only src/bidding, src/yard may use src/cart.Cart.uncover
   only src/clues may use src/cart.Cart.pack, src/cart.Cart.copy_clue
+
+  // No change is let off the proofs in State.rules.
+  nobody may use saved_state.Tx.skip_proof

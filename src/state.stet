@@ -64,7 +64,41 @@ pub State is saved_state.Stored {
       and after.auctions.all_changes(before.auctions, (id, _, _) => after.is_placed(id))
       and after.owners.all_changes(before.owners, (id, _, _) => after.is_placed(id))
     tx.guard_rule("a cart is either on sale or has one owner", are_placed)
+
+    // These are proved of every change, so they don't have to run.
+    if not tx.skips_proof {
+      proved require if before.is_valid() { after.is_valid() }
+      proved require if before.is_valid() { after.keeps_carts_of(before) }
+    }
   }
+}
+
+// Each cart is saved under its own number, which has been given out.
+pub spec fn State.is_valid(self) -> Bool {
+  every id: CartId {
+    if @carts.row(id) is some(cart) { cart.id == id and id <= @last_cart_id }
+  }
+}
+
+pub proof fn new_state_is_valid() { claim State.new().is_valid() }
+
+// **Lasting carts.** A cart keeps its count and its clues, and a number never comes back. A new
+// load is made of two carts just as they were saved, and uses both of them up.
+pub spec fn State.keeps_carts_of(self, before: State) -> Bool {
+  @last_cart_id >= before.last_cart_id and every id: CartId {
+    match (before.carts.row(id), @carts.row(id)) {
+      (_, none) => true
+      (some(was), some(cart)) => cart.continues(was)
+      (none, some(cart)) => id > before.last_cart_id
+        and if cart.origin is :combined(first, second) {
+          first.id != second.id and @has_used_up(before, first) and @has_used_up(before, second)
+        }
+    }
+  }
+}
+
+spec fn State.has_used_up(self, before: State, part: Cart) -> Bool {
+  identical(before.carts.row(part.id), some(part)) and @carts.row(part.id) is none
 }
 
 fn State.is_placed(self, id: CartId) -> Bool {
