@@ -127,6 +127,15 @@ pub fn State.held_for_bids(self, name: Name) -> Int {
 }
 
 pub fn State.remove_cart(edit self, id: CartId) -> Cart {
+  claim identical((old @carts).row(id), some(result))
+  claim @carts.row(id) is none and @carts.differs_only_at(old @carts, id)
+  claim @owners.row(id) is none and @owners.differs_only_at(old @owners, id)
+  claim every other: CartId, box: BoxSize {
+    if other != id {
+      identical(@stalls.row((other, box)), (old @stalls).row((other, box)))
+    }
+  }
+
   cart = @cart(id)
   @carts.remove(id)
   @owners.remove(id)
