@@ -1,5 +1,6 @@
 // Bidding for carts. A bid's coins leave the purse at once, so a winner can always pay.
 import ./auction { Auction, Bid }
+import ./ledger
 import ./refusal { Refusal }
 import ./state { Owner, State }
 import ./terms { CartId, coins_text, Name, Price }
@@ -34,8 +35,23 @@ pub fn retract(edit state: State, now: Moment, name: Name, id: CartId) -> Text {
 
 // Hands the cart to the winner, still covered, or sends it away if nobody bid.
 pub fn settle(edit state: State, id: CartId, auction: Auction) {
+  claim every name: Name {
+    ledger.purse(state, name) == ledger.purse(old state, name) + ledger.refund(auction, name)
+  }
+
+  claim every name: Name { ledger.purse(state, name) >= ledger.purse(old state, name) }
+  claim ledger.is_settled(old state, state, id, auction)
+  claim every other: CartId { other == id or ledger.is_untouched(old state, state, other) }
+
   state.auctions.remove(id)
-  for bid in auction.bids { traders.credit(edit state, bid.bidder, bid.coins) }
+  for done, bid in auction.bids {
+    invariant every name: Name {
+      ledger.purse(state, name)
+        == ledger.purse(old state, name) + ledger.staked(auction.bids[..done], name)
+    }
+
+    traders.credit(edit state, bid.bidder, bid.coins)
+  }
 
   sale = auction.sale() else {
     eggs = state.remove_cart(id).uncover()

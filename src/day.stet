@@ -3,8 +3,9 @@ import ./auction { Auction }
 import ./bidding
 import ./cart { Cart, FarmEggs }
 import ./caterers { Caterer }
+import ./ledger
 import ./state { Order, State }
-import ./terms { CartId }
+import ./terms { CartId, Name }
 
 const carts_on_sale = 5
 const orders_wanted = 4
@@ -24,6 +25,20 @@ pub fn has_work(state: State, now: Moment) -> Bool {
 
 // Replaces the carts and the orders whose time is up. Carts leave `pace` apart.
 pub fn advance(edit state: State, now: Moment, pace: Duration) {
+  // **Auctions.** Each cart whose time is up goes to its winner, who is charged the auction's
+  // price. The rest of every bid comes back, and no other cart or coin moves.
+  claim every name: Name {
+    ledger.purse(state, name)
+      == ledger.purse(old state, name)
+        + ledger.refunds_due((old state).auctions.entries(), now, name)
+  }
+
+  claim every id: CartId {
+    if (old state).carts.row(id) is not none and (old state).is_valid() {
+      ledger.has_kept_time(old state, state, now, id)
+    }
+  }
+
   close_auctions(edit state, now)
   while state.auctions.size() < carts_on_sale {
     last = state.auctions.all().values().map(auction => auction.closes).max() else now
@@ -63,7 +78,26 @@ pub fn roll_in(edit state: State, cart: Cart, closes: Moment) {
 }
 
 pub fn close_auctions(edit state: State, now: Moment) {
-  for (id, auction) in state.auctions.all().to_list() {
+  claim every name: Name {
+    ledger.purse(state, name)
+      == ledger.purse(old state, name)
+        + ledger.refunds_due((old state).auctions.entries(), now, name)
+  }
+
+  claim every id: CartId { ledger.has_kept_time(old state, state, now, id) }
+
+  auctions = state.auctions.all().to_list()
+  for done, (id, auction) in auctions {
+    invariant every name: Name {
+      ledger.purse(state, name)
+        == ledger.purse(old state, name) + ledger.refunds_due(auctions[..done], now, name)
+    }
+
+    invariant every i in 0..done { ledger.has_kept_time(old state, state, now, auctions[i].0) }
+    invariant every other: CartId {
+      (any i in 0..done { auctions[i].0 == other }) or ledger.is_untouched(old state, state, other)
+    }
+
     if not auction.is_open(now) { bidding.settle(edit state, id, auction) }
   }
 }

@@ -1,7 +1,7 @@
 // What each command and each auction may do to traders' property. These are terms for the claims in
 // commands.stet, bidding.stet and day.stet. They repeat the prices on purpose, so that a slip in
 // the code doesn't change them too.
-import ./auction { Bid }
+import ./auction { Auction, Bid }
 import ./protocol { Command }
 import ./stall { Offer }
 import ./state { State }
@@ -80,5 +80,43 @@ pub spec fn has_right_offers(before: State, after: State, sender: Name, command:
         :withdraw(cart, size) if cart == id and size == box => others
         else => offers
       }
+  }
+}
+
+// ## Auctions
+
+// What a trader gets back when an auction ends: their bid, less the price if they won.
+pub spec fn refund(auction: Auction, name: Name) -> Int {
+  price = if auction.sale() is some(sale) and sale.winner == name { sale.price } else { 0 }
+  staked(auction.bids, name) - price
+}
+
+pub spec fn refunds_due(auctions: [(CartId, Auction)], now: Moment, name: Name) -> Int {
+  auctions.sum(((_, auction)) => if now >= auction.closes { refund(auction, name) } else { 0 })
+}
+
+// True if the auction is over, and the cart is its winner's, or has left if nobody bid.
+pub spec fn is_settled(before: State, after: State, id: CartId, auction: Auction) -> Bool {
+  after.auctions.row(id) is none
+    and if auction.sale() is some(sale) {
+      is_owner(after, sale.winner, id) and identical(after.carts.row(id), before.carts.row(id))
+    } else {
+      after.owners.row(id) is none and after.carts.row(id) is none
+    }
+}
+
+pub spec fn is_untouched(before: State, after: State, id: CartId) -> Bool {
+  identical(after.carts.row(id), before.carts.row(id))
+    and identical(after.auctions.row(id), before.auctions.row(id))
+    and identical(after.owners.row(id), before.owners.row(id))
+}
+
+// True if the cart's auction has been settled if its time is up, and else nothing has happened to
+// it.
+pub spec fn has_kept_time(before: State, after: State, now: Moment, id: CartId) -> Bool {
+  if before.auctions.row(id) is some(auction) and now >= auction.closes {
+    is_settled(before, after, id, auction)
+  } else {
+    is_untouched(before, after, id)
   }
 }
