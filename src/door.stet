@@ -17,6 +17,12 @@ const how_to_enter = "Type `join NAME` if you're new here, or `login NAME KEY` i
 // Greets the client, and returns the trader that it signs in as. It returns none if the connection
 // should be closed.
 pub fn admit(edit connection: listener.Connection) -> Name? {
+  // **Signing in.** A client gets a name only by giving its key, or by being the first to ask for
+  // it.
+  claim if succeeds and result is some(admitted) {
+    traders.has_key(name: admitted) returned true or traders.join(name: admitted) returned _
+  }
+
   connection.send("ONE EGG LEFT OVER, the market where nobody may count.\nOK {how_to_enter}\n")
   loop {
     connection.mark_idle()

@@ -9,8 +9,12 @@ import server/listener
 import server/rules
 import server/saved_state
 import ./day
+import ./door
 import ./state { database }
 import ./talk
+
+// The market changes only by a join, a command or the clock, each of which has claims of its own.
+claim never uses saved_state.Database.change except [door.join, talk.respond, keep_time]
 
 type Pace = Int where 1 <= it <= 86_400
 

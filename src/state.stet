@@ -69,6 +69,7 @@ pub State is saved_state.Stored {
     if not tx.skips_proof {
       proved require if before.is_valid() { after.is_valid() }
       proved require if before.is_valid() { after.keeps_carts_of(before) }
+      proved require after.keeps_keys_of(before)
     }
   }
 }
@@ -99,6 +100,13 @@ pub spec fn State.keeps_carts_of(self, before: State) -> Bool {
 
 spec fn State.has_used_up(self, before: State, part: Cart) -> Bool {
   identical(before.carts.row(part.id), some(part)) and @carts.row(part.id) is none
+}
+
+// **Keys.** A trader is never removed, and nothing replaces their key.
+spec fn State.keeps_keys_of(self, before: State) -> Bool {
+  every name: Name {
+    if before.traders.row(name) is some(trader) { @traders.row(name)?.key_hash == trader.key_hash }
+  }
 }
 
 fn State.is_placed(self, id: CartId) -> Bool {

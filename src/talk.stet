@@ -7,6 +7,7 @@ import server/listener
 import server/rules
 import ./commands
 import ./door
+import ./news
 import ./protocol
 import ./refusal { Refusal }
 import ./state { database }
@@ -23,6 +24,19 @@ pub const options: listener.Options = listener.Options {
 }
 
 pub fn handle_connection(edit connection: listener.Connection) {
+  // **Senders.** A connection acts, looks and hears only as the trader that it signed in as.
+  claim before commands.run(_, _, sender, _) {
+    any door.admit(_) returned who { who == sender }
+  }
+
+  claim before commands.look(_, _, viewer, _) {
+    any door.admit(_) returned who { who == viewer }
+  }
+
+  claim before news.News.since(_, _, hearer) {
+    any door.admit(_) returned who { who == hearer }
+  }
+
   name = door.admit(edit connection) else return
   coins = traders.purse(database.state(), name)
   connection.send("OK Welcome, {name}. You have {coins_text(coins)}. Try `market` or `help`.\n")

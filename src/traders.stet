@@ -1,8 +1,9 @@
 // Traders' accounts and purses.
 import sha256
+import ./ledger
 import ./refusal { Refusal }
 import ./state { max_traders, State, Trader }
-import ./terms { Coins, coins_text, Name }
+import ./terms { CartId, Coins, coins_text, Name }
 
 const starting_coins = 3_000
 pub const fresh_start_coins = 500  // enough for the smallest carts, and some clues
@@ -10,6 +11,20 @@ const time_between_sweeps = 10m
 
 // Only a hash of the key is saved, so the data folder doesn't give anyone's key away.
 pub fn join(edit state: State, name: Name, key: Str) {
+  claim succeeds == ((old state).traders.row(name) is none and (old state).traders.size() < 100_000)
+  claim if succeeds {
+    state.traders.row(name) is some(trader)
+      and trader.coins == 3_000
+      and trader.key_hash == sha256.sha256(key)
+  }
+
+  // Joining touches nobody else's property.
+  claim every other: Name {
+    other == name or identical(state.traders.row(other), (old state).traders.row(other))
+  }
+
+  claim every id: CartId { ledger.is_untouched(old state, state, id) }
+
   if state.traders.has(name) { fail Refusal.name_taken }
   if state.traders.size() >= max_traders { fail Refusal.market_full }
   state.traders.insert(name, Trader { key_hash: sha256.sha256(key), coins: 0 })
@@ -17,6 +32,8 @@ pub fn join(edit state: State, name: Name, key: Str) {
 }
 
 pub fn has_key(state: State, name: Name, key: Str) -> Bool {
+  claim result == (state.traders.row(name)?.key_hash == sha256.sha256(key))
+
   trader = state.traders.get(name) else return false
   sha256.constant_time_eq(trader.key_hash, sha256.sha256(key))
 }
