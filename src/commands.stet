@@ -1,5 +1,7 @@
 // Carries out a signed-in trader's requests, and returns the replies. Nothing here waits.
+import unicode
 import ./bidding
+import ./cart
 import ./clues
 import ./ledger
 import ./protocol { Command, Query }
@@ -10,6 +12,25 @@ import ./views
 import ./yard
 
 pub fn look(state: State, now: Moment, name: Name, query: Query) -> Text {
+  // **Shown notebooks.** `notebook` and `market` show this trader's totals for each saved cart.
+  claim if query is :notebook_page(id) {
+    if state.carts.row(id) is some(cart) {
+      succeeds and result.contains(views.possible_totals(cart, name))
+    } else {
+      fails
+    }
+  }
+
+  claim if query is :notebook {
+    succeeds and every id in views.carts_of_interest(state, name) {
+      state.carts.row(id) is some(cart) and result.contains(views.possible_totals(cart, name))
+    }
+  }
+
+  claim if query is :market {
+    succeeds and result.starts_with(unicode.format_table(views.market_rows(state, now, name), []))
+  }
+
   match query {
     :help => protocol.help()
     :market => views.market(state, now, name)
@@ -69,6 +90,39 @@ pub fn run(edit state: State, now: Moment, name: Name, command: Command) -> Text
         state.carts.row(id) is not none and state.owners.row(id) == (old state).owners.row(id)
       }
     }
+  }
+
+  // **Shown clues.** A clue that's paid for is the true remainder of the saved cart, and the reply
+  // begins with the buyer's totals for it.
+  claim if succeeds and command is :pack(id, box) | :buy(id, box, _) {
+    state.carts.row(id) is some(cart)
+      and result.starts_with(views.possible_totals(cart, name))
+      and result.ends_with("boxes of {box} leave {cart.count() % box}.")
+      and (old state).carts.row(id) is some(was)
+      and cart.clues_of(name).last() is some(clue)
+      and clue.box == box
+      and cart.only_told(was, name, clue)
+  }
+
+  // No other cart gains a clue, for anyone.
+  claim if succeeds and (old state).is_valid() {
+    every id: CartId {
+      spec is_paid_for = command is :pack(cart, _) | :buy(cart, _, _) and cart == id
+      if (old state).carts.row(id) is some(was) and state.carts.row(id) is some(kept) {
+        is_paid_for or identical(kept, was)
+      }
+    }
+  }
+
+  // **Shown loads.** The new cart is made of the two that were named, and the reply begins with
+  // its owner's totals for it.
+  claim if succeeds and command is :combine(first_id, second_id) {
+    state.carts.row(state.last_cart_id) is some(load)
+      and (old state).carts.row(first_id) is some(first)
+      and (old state).carts.row(second_id) is some(second)
+      and identical(cart.combine(state.last_cart_id, first, second), some(load))
+      and result.starts_with(views.possible_totals(load, name))
+      and result.ends_with("cart {state.last_cart_id}.")
   }
 
   // **Limits.** A clue never costs its buyer more than they agreed to.

@@ -2,7 +2,7 @@
 // model, whose notebook tries every way of filling the farm carts.
 import random
 import ./cart { FarmEggs }
-import ./fixtures { Game, new_game }
+import ./fixtures { Game, listed_totals, new_game }
 import ./terms { Coins }
 
 const players: List<Name> = ["ann", "bob", "cy"]
@@ -202,20 +202,6 @@ fn numbers_in(reply: Str) -> List<Int> {
 fn rows_in(reply: Str) -> List<Text> {
   lines = reply.lines()
   lines[1..max(lines.size - 1, 1)].map(line => line.words().list().join(" "))
-}
-
-// Reads the totals back from a page of the notebook.
-fn listed_totals(page: Str) -> List<Int> {
-  (_, after_count) = page.cut_text(" possible total")
-  (_, listing) = (after_count else panic("no totals")).cut(':')
-  var totals = List<Int>()
-  for word in (listing else panic("no totals")).words() {
-    (from, to) = word.cut('-')
-    first = from.to_int() else break
-    for total in first..=((to else from).to_int() else panic("a bad run")) { totals.push(total) }
-  }
-
-  totals
 }
 
 fn line_for(verb: Str, id: Int, other: Int, coins: Int) -> Text {

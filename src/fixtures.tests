@@ -83,3 +83,17 @@ pub fn broken_rule(before: State, after: State) -> Text? {
   saved_state.run_rules(before, after, edit tx)
   tx.broken_rule.map(failure => "{failure.text()}")
 }
+
+// Reads the totals back from a page of the notebook.
+pub fn listed_totals(page: Str) -> List<Int> {
+  (_, after_count) = page.cut_text(" possible total")
+  (_, listing) = (after_count else panic("no totals")).cut(':')
+  var totals = List<Int>()
+  for word in (listing else panic("no totals")).words() {
+    (from, to) = word.cut('-')
+    first = from.to_int() else break
+    for total in first..=((to else from).to_int() else panic("a bad run")) { totals.push(total) }
+  }
+
+  totals
+}

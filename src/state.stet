@@ -45,7 +45,7 @@ pub type State {
   // What the packers, farmers and buyers have taken in, less what they've paid out. It's one row
   // and not a field, since editing a field would wake every connection.
   town: store.Table<Text, Int> = store.Table(),
-  last_cart_id: CartId = 0,
+  pub readonly last_cart_id: CartId = 0,
 }
 
 pub State is store.Tables

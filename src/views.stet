@@ -17,6 +17,19 @@ fn time_left(now: Moment, end: Moment) -> Text {
 }
 
 pub fn market(state: State, now: Moment, name: Name) -> Text {
+  rows = market_rows(state, now, name)
+  "{unicode.format_table(rows, [])}OK You have {coins_text(traders.purse(state, name))}."
+}
+
+pub fn market_rows(state: State, now: Moment, name: Name) -> List<List<Text>> {
+  // Each cart on sale has a row, which counts the totals in this trader's notebook.
+  claim result.size == 1 + state.auctions.entries().size and result[0].get(3) == "TOTALS"
+  claim every at, (id, _) in state.auctions.entries() {
+    result[1 + at].first() == "{id}"
+      and state.carts.row(id) is some(cart)
+      and result[1 + at].get(3) == "{notebook.totals(cart, name).size}"
+  }
+
   var rows: List<List<Text>> = [["CART", "EGGS", "LEAVES", "TOTALS", "RESERVE", "BIDS", "YOURS"]]
   for (id, auction) in state.auctions.all().to_list() {
     cart = state.cart(id)
@@ -31,7 +44,7 @@ pub fn market(state: State, now: Moment, name: Name) -> Text {
     ])
   }
 
-  "{unicode.format_table(rows, [])}OK You have {coins_text(traders.purse(state, name))}."
+  rows
 }
 
 pub fn orders(state: State, now: Moment) -> Text {
@@ -67,7 +80,11 @@ pub fn best_traders(state: State) -> Text {
   "{unicode.format_table(rows, [])}OK"
 }
 
-fn carts_of_interest(state: State, name: Name) -> List<CartId> {
+pub fn carts_of_interest(state: State, name: Name) -> List<CartId> {
+  claim every id: CartId {
+    result.has(id) == (state.auctions.row(id) is not none or state.owners.row(id)?.name == name)
+  }
+
   state.auctions.all().keys() + state.carts_of(name)
 }
 
@@ -100,7 +117,9 @@ pub fn notebook_page(state: State, now: Moment, name: Name, id: CartId) -> Text 
   "{page(state, now, name, cart)}OK"
 }
 
-fn page(state: State, now: Moment, name: Name, cart: Cart) -> Text {
+pub fn page(state: State, now: Moment, name: Name, cart: Cart) -> Text {
+  claim result.contains(possible_totals(cart, name))
+
   place = match state.owners.get(cart.id) {
     none => "on sale"
     some(owner) => if owner.name == name { "yours" } else { "{owner.name}'s" }
@@ -139,11 +158,16 @@ fn clue_lines(cart: Cart, name: Name) -> Text {
   "{about_parts}  cart {cart.id}: {clues.map(clue => clue_text(clue)).join(", ")}\n"
 }
 
-pub fn possible_totals(cart: Cart, name: Name) -> Text { totals_lines(notebook.totals(cart, name)) }
+pub fn possible_totals(cart: Cart, name: Name) -> Text {
+  claim result == totals_lines(notebook.totals(cart, name))
+
+  totals_lines(notebook.totals(cart, name))
+}
 
 fn totals_lines(totals: [Int]) -> Text {
   var text = "", line = "  {totals.size.with_noun("possible total", "possible totals")}:"
-  for run in runs(totals) {
+  for (first, last) in runs(totals) {
+    run = if first == last { "{first}" } else { "{first}-{last}" }
     if line.size + 1 + run.size > line_width { text.add("{replace(edit line, "   ")}\n") }
     line.add(" {run}")
   }
@@ -151,16 +175,27 @@ fn totals_lines(totals: [Int]) -> Text {
   "{text}{line}\n"
 }
 
-// Writes rising numbers with each unbroken run shortened, as in 20-79.
-fn runs(numbers: [Int]) -> List<Text> {
-  var written = List<Text>(), start = 0
-  for at, number in numbers {
-    if numbers.get(at + 1) == number + 1 { continue }
-    written.push(if start == at { "{number}" } else { "{numbers[start]}-{number}" })
-    start = at + 1
+// Returns the first and last of each unbroken run of numbers, to be written as in 20-79.
+fn runs(numbers: [Int]) -> List<(Int, Int)> {
+  claim every n: Int {
+    numbers.has(n) == any run in result { run.0 <= n <= run.1 }
   }
 
-  written
+  var found = List<(Int, Int)>()
+  for done, number in numbers {
+    invariant every run in found { run.0 <= run.1 }
+    invariant every n: Int {
+      numbers[..done].has(n) == any run in found { run.0 <= n <= run.1 }
+    }
+
+    if found.last() is some((first, last)) and last + 1 == number {
+      found[found.size - 1] = (first, number)
+    } else {
+      found.push((number, number))
+    }
+  }
+
+  found
 }
 
-expect runs([1, 3, 4, 5, 7, 9, 10]) == ["1", "3-5", "7", "9-10"]
+expect runs([1, 3, 4, 5, 7, 9, 10]) == [(1, 1), (3, 5), (7, 7), (9, 10)]
