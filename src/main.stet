@@ -10,6 +10,7 @@ import server/rules
 import server/saved_state
 import ./day
 import ./door
+import ./privacy
 import ./state { database }
 import ./talk
 

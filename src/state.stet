@@ -131,7 +131,9 @@ pub fn State.carts_of(self, name: Name) -> List<CartId> {
 }
 
 pub fn State.held_for_bids(self, name: Name) -> Int {
-  @auctions.all().values().sum(auction => auction.bid_of(name) else 0)
+  claim result == @auctions.entries().map(((_, auction)) => auction.bid_of(name) else 0).sum()
+
+  @auctions.all().to_list().map(((_, auction)) => auction.bid_of(name) else 0).sum()
 }
 
 pub fn State.remove_cart(edit self, id: CartId) -> Cart {

@@ -1,5 +1,6 @@
 // The commands that only look.
 import unicode
+import ./auction { Auction }
 import ./cart { Cart, Clue }
 import ./caterers
 import ./notebook
@@ -10,6 +11,7 @@ import ./traders
 
 const line_width = 80
 const traders_ranked = 10
+const market_heading: List<Text> = ["CART", "EGGS", "LEAVES", "TOTALS", "RESERVE", "BIDS", "YOURS"]
 
 fn time_left(now: Moment, end: Moment) -> Text {
   seconds = max((end - now).ms().ceil_div(1_000), 0)
@@ -23,28 +25,29 @@ pub fn market(state: State, now: Moment, name: Name) -> Text {
 
 pub fn market_rows(state: State, now: Moment, name: Name) -> List<List<Text>> {
   // Each cart on sale has a row, which counts the totals in this trader's notebook.
-  claim result.size == 1 + state.auctions.entries().size and result[0].get(3) == "TOTALS"
-  claim every at, (id, _) in state.auctions.entries() {
-    result[1 + at].first() == "{id}"
-      and state.carts.row(id) is some(cart)
+  claim result.size == 1 + state.auctions.entries().size and result[0] == market_heading
+  claim every at, (id, auction) in state.auctions.entries() {
+    state.carts.row(id) is some(cart)
+      and result[1 + at] == market_row(now, name, id, cart, auction)
+      and result[1 + at].first() == "{id}"
       and result[1 + at].get(3) == "{notebook.totals(cart, name).size}"
   }
 
-  var rows: List<List<Text>> = [["CART", "EGGS", "LEAVES", "TOTALS", "RESERVE", "BIDS", "YOURS"]]
-  for (id, auction) in state.auctions.all().to_list() {
-    cart = state.cart(id)
-    rows.push([
-      "{id}",
-      "{cart.fewest}-{cart.most}",
-      time_left(now, auction.closes),
-      "{notebook.totals(cart, name).size}",
-      "{auction.reserve}",
-      "{auction.bids.size}",
-      auction.bid_of(name).map(coins => "{coins}") else "-",
-    ])
-  }
+  on_sale = state.auctions.all().to_list()
+  rows = on_sale.map(((id, auction)) => market_row(now, name, id, state.cart(id), auction))
+  [market_heading] + rows
+}
 
-  rows
+pub fn market_row(now: Moment, name: Name, id: CartId, cart: Cart, auction: Auction) -> List<Text> {
+  [
+    "{id}",
+    "{cart.fewest}-{cart.most}",
+    time_left(now, auction.closes),
+    "{notebook.totals(cart, name).size}",
+    "{auction.reserve}",
+    "{auction.bids.size}",
+    auction.bid_of(name).map(coins => "{coins}") else "-",
+  ]
 }
 
 pub fn orders(state: State, now: Moment) -> Text {
@@ -92,6 +95,10 @@ pub fn carts_of_interest(state: State, name: Name) -> List<CartId> {
 pub fn clues_on_offer(state: State, name: Name, only: CartId?) -> Text {
   if only is some(id) and not state.carts.has(id) { fail Refusal.no_such_cart }
   ids: List<CartId> = if only is some(id) { [id] } else { carts_of_interest(state, name) }
+  best_offers(state, name, ids)
+}
+
+fn best_offers(state: State, name: Name, ids: [CartId]) -> Text {
   var rows: List<List<Text>> = [["CART", "BOX", "PRICE", "SELLER", "YOUR PRICE"]]
   for id in ids {
     for ((_, box), stall) in state.stalls.all().under(id).to_list() {
@@ -147,7 +154,7 @@ fn chances_line(totals: [Int], open: [Order]) -> Text {
 
 pub fn clue_text(clue: Clue) -> Text { "boxes of {clue.box} leave {clue.left_over}" }
 
-fn clue_lines(cart: Cart, name: Name) -> Text {
+pub fn clue_lines(cart: Cart, name: Name) -> Text {
   clues = cart.clues_of(name)
   about_parts = match cart.origin {
     :farm => ""
