@@ -19,7 +19,7 @@ pub spec fn is_owner(state: State, name: Name, id: CartId) -> Bool {
   state.owners.row(id)?.name == name
 }
 
-spec fn eggs_in(state: State, id: CartId) -> Int {
+pub spec fn eggs_in(state: State, id: CartId) -> Int {
   if state.carts.row(id) is some(cart) { cart.count() } else { 0 }
 }
 

@@ -1,11 +1,14 @@
 // Proves that no reply gives away a cart's count, a rival's clues or a sealed bid. Each proof takes
 // two markets that differ in any of those, and shows that a trader is told the same in both.
 // Nothing calls this code.
+part privacy_lemmas
+
 import ./auction { Auction }
-import ./cart { Cart }
+import ./cart { Cart, Clue }
 import ./commands
+import ./ledger { eggs_in }
 import ./notebook
-import ./protocol { Query }
+import ./protocol { Command, Query }
 import ./refusal { Refusal }
 import ./state { State }
 import ./terms { CartId, Name }
@@ -64,6 +67,8 @@ fn answer(state: State, now: Moment, name: Name, query: Query) -> Outcome {
   :replied(commands.look(state, now, name, query) catch refusal { return :refused(refusal) })
 }
 
+// **Covered views.** No view, and no refusal of one, tells anything that's hidden. `top` is the
+// only one that reads other traders' accounts, so for that one they have to be the same.
 pub proof fn looking_tells_nothing(a: State, b: State, now: Moment, name: Name, query: Query) {
   require markets_alike(a, b, name)
   require query is not :top or identical(a.traders, b.traders)
@@ -81,99 +86,37 @@ pub proof fn looking_tells_nothing(a: State, b: State, now: Moment, name: Name, 
   }
 }
 
-proof fn same_totals(a: Cart, b: Cart, name: Name) {
-  require carts_alike(a, b, name)
-  claim notebook.totals(a, name) == notebook.totals(b, name)
+fn reply(state: State, now: Moment, name: Name, command: Command) -> Outcome {
+  var draft = copy state
 
-  notebook.uses_only_own_clues(a, b, name)
-  same_members_sorted(notebook.totals(a, name), notebook.totals(b, name), (x, y) => x < y)
+  // allow(lost-edit): Only the reply matters here.
+  :replied(commands.run(edit draft, now, name, command) catch refusal { return :refused(refusal) })
 }
 
-proof fn same_clue_lines(a: Cart, b: Cart, name: Name) {
-  require carts_alike(a, b, name)
-  claim views.clue_lines(a, name) == views.clue_lines(b, name)
-
-  if a.origin is :combined(a1, a2) and b.origin is :combined(b1, b2) {
-    same_clue_lines(a1, b1, name)
-    same_clue_lines(a2, b2, name)
+// True if the markets agree on what the command is meant to tell: the remainder that's paid for, or
+// the count of a cart that leaves the game.
+spec fn earns_the_same(a: State, b: State, command: Command) -> Bool {
+  match command {
+    :pack(id, box) | :buy(id, box, _) => eggs_in(a, id) % box == eggs_in(b, id) % box
+    :sell(id) | :deliver(id, _) => eggs_in(a, id) == eggs_in(b, id)
+    else => true
   }
 }
 
-proof fn same_own_bid(a: Auction, b: Auction, name: Name) {
-  require auctions_alike(a, b, name)
-  claim a.bid_of(name) == b.bid_of(name)
-}
-
-proof fn same_market_rows(a: State, b: State, now: Moment, name: Name) {
+// **Covered commands.** A refusal tells nothing that's hidden, and nor does a reply, beyond what
+// the command is meant to tell.
+pub proof fn acting_tells_no_more(a: State, b: State, now: Moment, name: Name, command: Command) {
   require markets_alike(a, b, name)
-  claim if views.market_rows(a, now, name) returns x and views.market_rows(b, now, name) returns y {
-    x == y
+  claim if reply(a, now, name, command) returns in_a and reply(b, now, name, command) returns in_b {
+    in_a == in_b
+      or (in_a is :replied(_) and in_b is :replied(_) and not earns_the_same(a, b, command))
   }
 
-  spec (in_a, in_b) = (a.auctions.entries(), b.auctions.entries())
-  prove every i in 0..in_a.size { in_a[i].1.bid_of(name) == in_b[i].1.bid_of(name) } by {
-    same_own_bid(in_a[i].1, in_b[i].1, name)
+  match command {
+    :pack(..) | :buy(..) => same_purchase(a, b, now, name, command)
+    :combine(first, second) => same_load(a, b, now, name, first, second)
+    :bid(id, _) | :retract(id) => same_auction(a, b, name, id)
+    :sweep => same_stakes(a, b, name)
+    else => {}
   }
-
-  all_same_totals(a, b, name)
-}
-
-proof fn all_same_totals(a: State, b: State, name: Name) {
-  require markets_alike(a, b, name)
-  claim every id: CartId {
-    if a.carts.row(id) is some(in_a) and b.carts.row(id) is some(in_b) {
-      notebook.totals(in_a, name) == notebook.totals(in_b, name)
-    }
-  } by {
-    if a.carts.row(id) is some(in_a) and b.carts.row(id) is some(in_b) {
-      same_totals(in_a, in_b, name)
-    }
-  }
-}
-
-proof fn same_stakes(a: State, b: State, name: Name) {
-  require markets_alike(a, b, name)
-  claim if a.held_for_bids(name) returns x and b.held_for_bids(name) returns y { x == y }
-
-  spec (in_a, in_b) = (a.auctions.entries(), b.auctions.entries())
-  prove every i in 0..in_a.size { in_a[i].1.bid_of(name) == in_b[i].1.bid_of(name) } by {
-    same_own_bid(in_a[i].1, in_b[i].1, name)
-  }
-}
-
-proof fn same_carts_of_interest(a: State, b: State, name: Name) {
-  require markets_alike(a, b, name)
-  claim views.carts_of_interest(a, name) == views.carts_of_interest(b, name)
-}
-
-proof fn same_page(a: State, b: State, now: Moment, name: Name, in_a: Cart, in_b: Cart) {
-  require markets_alike(a, b, name), carts_alike(in_a, in_b, name)
-  claim views.page(a, now, name, in_a) == views.page(b, now, name, in_b)
-
-  same_totals(in_a, in_b, name)
-  same_clue_lines(in_a, in_b, name)
-}
-
-proof fn same_pages(a: State, b: State, now: Moment, name: Name) {
-  require markets_alike(a, b, name)
-  claim every id: CartId {
-    if a.carts.row(id) is some(in_a) and b.carts.row(id) is some(in_b) {
-      views.page(a, now, name, in_a) == views.page(b, now, name, in_b)
-    }
-  } by {
-    if a.carts.row(id) is some(in_a) and b.carts.row(id) is some(in_b) {
-      same_page(a, b, now, name, in_a, in_b)
-    }
-  }
-}
-
-proof fn same_notebook(a: State, b: State, now: Moment, name: Name) {
-  require markets_alike(a, b, name)
-  claim if views.whole_notebook(a, now, name) returns x
-      and views.whole_notebook(b, now, name) returns y {
-    x == y
-  }
-
-  same_carts_of_interest(a, b, name)
-  same_pages(a, b, now, name)
 }

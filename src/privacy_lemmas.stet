@@ -1,0 +1,156 @@
+// Steps toward the proofs in privacy.stet. Each says that one value is the same in both markets.
+part of privacy
+
+proof fn same_auction(a: State, b: State, name: Name, id: CartId) {
+  require markets_alike(a, b, name)
+  claim match (a.auctions.row(id), b.auctions.row(id)) {
+    (some(in_a), some(in_b)) =>
+      auctions_alike(in_a, in_b, name) and in_a.bid_of(name) == in_b.bid_of(name)
+    (none, none) => true
+    else => false
+  }
+
+  if a.auctions.row(id) is some(in_a) and b.auctions.row(id) is some(in_b) {
+    same_own_bid(in_a, in_b, name)
+  }
+}
+
+proof fn same_totals(a: Cart, b: Cart, name: Name) {
+  require notebook.look_alike(a, b, name)
+  claim notebook.totals(a, name) == notebook.totals(b, name)
+
+  notebook.uses_only_own_clues(a, b, name)
+  same_members_sorted(notebook.totals(a, name), notebook.totals(b, name), (x, y) => x < y)
+}
+
+proof fn same_clue_lines(a: Cart, b: Cart, name: Name) {
+  require carts_alike(a, b, name)
+  claim views.clue_lines(a, name) == views.clue_lines(b, name)
+
+  if a.origin is :combined(a1, a2) and b.origin is :combined(b1, b2) {
+    same_clue_lines(a1, b1, name)
+    same_clue_lines(a2, b2, name)
+  }
+}
+
+proof fn same_own_bid(a: Auction, b: Auction, name: Name) {
+  require auctions_alike(a, b, name)
+  claim a.bid_of(name) == b.bid_of(name)
+}
+
+proof fn same_market_rows(a: State, b: State, now: Moment, name: Name) {
+  require markets_alike(a, b, name)
+  claim if views.market_rows(a, now, name) returns x and views.market_rows(b, now, name) returns y {
+    x == y
+  }
+
+  spec (in_a, in_b) = (a.auctions.entries(), b.auctions.entries())
+  prove every i in 0..in_a.size { in_a[i].1.bid_of(name) == in_b[i].1.bid_of(name) } by {
+    same_own_bid(in_a[i].1, in_b[i].1, name)
+  }
+
+  all_same_totals(a, b, name)
+}
+
+proof fn all_same_totals(a: State, b: State, name: Name) {
+  require markets_alike(a, b, name)
+  claim every id: CartId {
+    if a.carts.row(id) is some(in_a) and b.carts.row(id) is some(in_b) {
+      notebook.totals(in_a, name) == notebook.totals(in_b, name)
+    }
+  } by {
+    if a.carts.row(id) is some(in_a) and b.carts.row(id) is some(in_b) {
+      same_totals(in_a, in_b, name)
+    }
+  }
+}
+
+proof fn same_stakes(a: State, b: State, name: Name) {
+  require markets_alike(a, b, name)
+  claim if a.held_for_bids(name) returns x and b.held_for_bids(name) returns y { x == y }
+
+  spec (in_a, in_b) = (a.auctions.entries(), b.auctions.entries())
+  prove every i in 0..in_a.size { in_a[i].1.bid_of(name) == in_b[i].1.bid_of(name) } by {
+    same_own_bid(in_a[i].1, in_b[i].1, name)
+  }
+}
+
+proof fn same_carts_of_interest(a: State, b: State, name: Name) {
+  require markets_alike(a, b, name)
+  claim views.carts_of_interest(a, name) == views.carts_of_interest(b, name)
+}
+
+proof fn same_page(a: State, b: State, now: Moment, name: Name, in_a: Cart, in_b: Cart) {
+  require markets_alike(a, b, name), carts_alike(in_a, in_b, name)
+  claim views.page(a, now, name, in_a) == views.page(b, now, name, in_b)
+
+  same_totals(in_a, in_b, name)
+  same_clue_lines(in_a, in_b, name)
+}
+
+proof fn same_pages(a: State, b: State, now: Moment, name: Name) {
+  require markets_alike(a, b, name)
+  claim every id: CartId {
+    if a.carts.row(id) is some(in_a) and b.carts.row(id) is some(in_b) {
+      views.page(a, now, name, in_a) == views.page(b, now, name, in_b)
+    }
+  } by {
+    if a.carts.row(id) is some(in_a) and b.carts.row(id) is some(in_b) {
+      same_page(a, b, now, name, in_a, in_b)
+    }
+  }
+}
+
+proof fn same_notebook(a: State, b: State, now: Moment, name: Name) {
+  require markets_alike(a, b, name)
+  claim if views.whole_notebook(a, now, name) returns x
+      and views.whole_notebook(b, now, name) returns y {
+    x == y
+  }
+
+  same_carts_of_interest(a, b, name)
+  same_pages(a, b, now, name)
+}
+
+proof fn same_totals_after_clue(a: Cart, b: Cart, name: Name) {
+  require carts_alike(a, b, name)
+  claim every told_a: Cart, told_b: Cart, clue: Clue {
+    if told_a.only_told(a, name, clue) and told_b.only_told(b, name, clue) {
+      notebook.totals(told_a, name) == notebook.totals(told_b, name)
+    }
+  } by {
+    same_totals(told_a, told_b, name)
+  }
+}
+
+proof fn same_purchase(a: State, b: State, now: Moment, name: Name, command: Command) {
+  require markets_alike(a, b, name), command is :pack(..) | :buy(..)
+  claim if reply(a, now, name, command) returns in_a and reply(b, now, name, command) returns in_b {
+    in_a == in_b
+      or (in_a is :replied(_) and in_b is :replied(_) and not earns_the_same(a, b, command))
+  }
+
+  if command is :pack(id, _) | :buy(id, _, _)
+      and a.carts.row(id) is some(cart_a)
+      and b.carts.row(id) is some(cart_b) {
+    same_totals_after_clue(cart_a, cart_b, name)
+  }
+}
+
+proof fn same_load(a: State, b: State, now: Moment, name: Name, first: CartId, second: CartId) {
+  require markets_alike(a, b, name)
+  claim if reply(a, now, name, :combine(first, second)) returns in_a
+      and reply(b, now, name, :combine(first, second)) returns in_b {
+    in_a == in_b
+  }
+
+  if a.carts.row(first) is some(a1)
+      and a.carts.row(second) is some(a2)
+      and b.carts.row(first) is some(b1)
+      and b.carts.row(second) is some(b2)
+      and a.last_cart_id < Int.max_value()
+      and cart.combine(a.last_cart_id + 1, a1, a2) is some(load_a)
+      and cart.combine(a.last_cart_id + 1, b1, b2) is some(load_b) {
+    same_totals(load_a, load_b, name)
+  }
+}
