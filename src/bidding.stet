@@ -43,6 +43,21 @@ pub fn settle(edit state: State, id: CartId, auction: Auction) {
   claim ledger.is_settled(old state, state, id, auction)
   claim every other: CartId { other == id or ledger.is_untouched(old state, state, other) }
 
+  // Everyone hears just the winner and the price, or the count of a cart that has left.
+  claim if auction.sale() is some(sale) {
+    identical(
+      state.news,
+      (old state).news.followed_by("Cart {id} goes to {sale.winner} for {coins_text(sale.price)}."),
+    )
+  } else {
+    identical(
+      state.news,
+      (old state).news.followed_by(
+        "Cart {id} leaves unsold. It held {ledger.eggs_in(old state, id)} eggs."
+      ),
+    )
+  }
+
   state.auctions.remove(id)
   for done, bid in auction.bids {
     invariant every name: Name {

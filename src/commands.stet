@@ -92,6 +92,15 @@ pub fn run(edit state: State, now: Moment, name: Name, command: Command) -> Text
     }
   }
 
+  // **Scores.** Only the eggs of a load that fills its trays are scored, and for their owner.
+  claim if succeeds {
+    every trader: Name {
+      ledger.score(state, trader)
+        == ledger.score(old state, trader)
+          + if trader == name { ledger.points(old state, command) } else { 0 }
+    }
+  }
+
   // **Shown clues.** A clue that's paid for is the true remainder of the saved cart, and the reply
   // begins with the buyer's totals for it.
   claim if succeeds and command is :pack(id, box) | :buy(id, box, _) {

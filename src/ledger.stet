@@ -9,6 +9,8 @@ import ./terms { BoxSize, CartId, Name }
 
 pub spec fn purse(state: State, name: Name) -> Int { state.traders.row(name)?.coins else 0 }
 
+pub spec fn score(state: State, name: Name) -> Int { state.traders.row(name)?.score else 0 }
+
 pub spec fn bids_on(state: State, id: CartId) -> [Bid] { state.auctions.row(id)?.bids else [] }
 
 pub spec fn staked(bids: [Bid], name: Name) -> Int {
@@ -43,6 +45,12 @@ pub spec fn gain(state: State, sender: Name, command: Command, name: Name) -> In
     :sweep => 500 - purse(state, name)
     :offer(..) | :withdraw(..) | :combine(..) | :buy(..) => 0
   }
+}
+
+// What the sender's score gains when their command is accepted.
+pub spec fn points(state: State, command: Command) -> Int {
+  :deliver(id, caterer) = command else return 0
+  if eggs_in(state, id) % caterer.tray == 0 { eggs_in(state, id) } else { 0 }
 }
 
 // True if the command sells this cart, or tips it into another.

@@ -18,6 +18,13 @@ pub fn News.latest(self) -> Int { @notices.all().reversed().limit(1).keys().firs
 
 pub fn News.announce(edit self, text: Str) { @add(Notice { to: none, text }) }
 
+// The news as it would be after one more announcement. This is for claims.
+pub fn News.followed_by(self, text: Str) -> News {
+  var news = copy self
+  news.announce(text)
+  news
+}
+
 pub fn News.tell(edit self, name: Name, text: Str) { @add(Notice { to: name, text }) }
 
 fn News.add(edit self, notice: Notice) {

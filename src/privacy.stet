@@ -6,6 +6,7 @@ part privacy_lemmas
 import ./auction { Auction }
 import ./cart { Cart, Clue }
 import ./commands
+import ./day
 import ./ledger { eggs_in }
 import ./notebook
 import ./protocol { Command, Query }
@@ -118,5 +119,62 @@ pub proof fn acting_tells_no_more(a: State, b: State, now: Moment, name: Name, c
     :bid(id, _) | :retract(id) => same_auction(a, b, name, id)
     :sweep => same_stakes(a, b, name)
     else => {}
+  }
+}
+
+// ## What a change tells everyone else
+
+// True if two markets have the same news, orders, scores and terms of sale. What a command does to
+// the rest that's public is claimed exactly, in commands.stet.
+spec fn show_the_same(a: State, b: State) -> Bool {
+  identical(a.news, b.news)
+    and identical(a.orders, b.orders)
+    and a.last_cart_id == b.last_cart_id
+    and (every name: Name { ledger.score(a, name) == ledger.score(b, name) })
+    and every id: CartId {
+      a.auctions.row(id)?.closes == b.auctions.row(id)?.closes
+        and a.auctions.row(id)?.reserve == b.auctions.row(id)?.reserve
+    }
+}
+
+fn after_command(state: State, now: Moment, name: Name, command: Command) -> State? {
+  var draft = copy state
+  _ = commands.run(edit draft, now, name, command) catch _ { return none }
+  draft
+}
+
+// **Covered news.** What a command makes public doesn't depend on what its sender bid, on anyone's
+// clues, or on the count of a cart that stays in the game.
+pub proof fn commands_publish_nothing(
+  a: State,
+  b: State,
+  now: Moment,
+  name: Name,
+  in_a: Command,
+  in_b: Command,
+) {
+  require show_the_same(a, b), identical(a.stalls, b.stalls)
+  require in_a == in_b or (in_a is :bid(id, _) and in_b is :bid(same_id, _) and id == same_id)
+  require if in_a is :sell(id) | :deliver(id, _) { eggs_in(a, id) == eggs_in(b, id) }
+  claim if after_command(a, now, name, in_a) returns some(next_a)
+      and after_command(b, now, name, in_b) returns some(next_b) {
+    show_the_same(next_a, next_b)
+  } by {
+    cases in_a
+  }
+}
+
+fn after_arrival(state: State, cart: Cart, closes: Moment) -> State {
+  var draft = copy state
+  day.roll_in(edit draft, cart, closes)
+  draft
+}
+
+// A new cart's announcement and reserve don't depend on its count.
+pub proof fn arrivals_publish_only_the_range(state: State, a: Cart, b: Cart, closes: Moment) {
+  require a.id == b.id, a.fewest == b.fewest, a.most == b.most
+  claim if after_arrival(state, a, closes) returns next_a
+      and after_arrival(state, b, closes) returns next_b {
+    show_the_same(next_a, next_b)
   }
 }

@@ -21,6 +21,10 @@ fn two_markets(edit rng: random.Rng) -> Markets {
   markets.first.order(:school)
   markets.second.order(:school)
 
+  // Bob is on the list of the best traders, which mustn't show what his bids leave in his purse.
+  traders.add_score(edit markets.first.state, "bob", 24)
+  traders.add_score(edit markets.second.state, "bob", 24)
+
   // Bob holds different clues in each.
   for id in 1..=5 {
     expect markets.first.say("bob", "pack {id} 7").contains("OK")
