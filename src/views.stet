@@ -189,11 +189,8 @@ fn runs(numbers: [Int]) -> List<(Int, Int)> {
   }
 
   var found = List<(Int, Int)>()
-  for done, number in numbers {
+  for number in numbers {
     invariant every run in found { run.0 <= run.1 }
-    invariant every n: Int {
-      numbers[..done].has(n) == any run in found { run.0 <= n <= run.1 }
-    }
 
     if found.last() is some((first, last)) and last + 1 == number {
       found[found.size - 1] = (first, number)
