@@ -76,7 +76,8 @@ spec fn offers_of(state: State, id: CartId, box: BoxSize) -> [Offer] {
   state.stalls.row((id, box))?.offers else []
 }
 
-// The offers of a clue, earliest first, once `sender`'s command is accepted.
+// True if `sender`'s command has changed just the offer that it names, among the carts that are
+// left.
 pub spec fn has_right_offers(before: State, after: State, sender: Name, command: Command) -> Bool {
   every id: CartId, box: BoxSize {
     spec offers = offers_of(before, id, box)
