@@ -170,6 +170,29 @@ test "a flood of commands is slowed down, and all are answered" {
   })
 }
 
+// Sends a command many times at once, and waits for all of the replies.
+fn flood(connection: Str, line: Str, times: Int) {
+  reply = scenarios.write_bytes_until(connection, "{line}\n".repeat(times), 2m, so_far => {
+    verdicts(so_far.bytes()) == times
+  })
+
+  expect verdicts(reply.bytes()) == times
+}
+
+fn verdicts(replies: [u8]) -> Int {
+  replies.utf8_lossy().lines().count(line => line.starts_with("OK") or line.starts_with("NO"))
+}
+
+test "a second connection doesn't double a trader's pace" {
+  with_server(() => {
+    _ = send("also-ann", join("ann"))
+    since = checkpoint()
+    for connection in ["ann", "also-ann"] { flood(connection, "me", 100) }
+
+    expect checkpoint().at - since.at >= 4_900
+  })
+}
+
 // Returns the totals that a notebook lists for a cart.
 fn totals(name: Str, cart: Int) -> Text {
   (_, listed) = send(name, "notebook {cart}").cut_text(" possible ")
