@@ -1,5 +1,6 @@
 // These tests run the real main on a simulated network, disk and clock.
 import net
+import random
 import tasks
 import server/listener
 import server/scenarios {
@@ -190,6 +191,42 @@ test "a second connection doesn't double a trader's pace" {
     for connection in ["ann", "also-ann"] { flood(connection, "me", 100) }
 
     expect checkpoint().at - since.at >= 4_900
+  })
+}
+
+test "however a trader spreads their commands, they get one allowance, and others keep theirs" (
+  seed: u32,
+) {
+  var rng = random.new(seed)
+  lines: List<Text> = ["me", "notebook", "offer 5 2 9", "dance"]
+
+  // Each of Ann's clients signs in once or more, and sends one flood each time.
+  clients = List.filled_by(1 + rng.below(4), _ => {
+    List.filled_by(1 + rng.below(3), _ => (lines[rng.below(lines.size)], 1 + rng.below(70)))
+  })
+
+  sent = clients.sum(visits => visits.sum(((_, times)) => times))
+  with_server(() => {
+    login = join("ann")
+    _ = join("bob")
+    _ = send("ann", "pack 5 2")
+    wait(1s)
+    since = checkpoint()
+    _ = tasks.map_index(clients.size, i => {
+      for (line, times) in clients[i] {
+        _ = send("client-{i}", login)
+        flood("client-{i}", line, times)
+        scenarios.close("client-{i}")
+      }
+    })
+
+    // A hundred are answered at once, and then one every 50 ms.
+    fair_time = 50 * max(sent - 100, 0)
+    done = checkpoint()
+    expect fair_time <= done.at - since.at < fair_time + 1_500
+
+    flood("bob", "me", 100)
+    expect checkpoint().at - done.at < 500
   })
 }
 
