@@ -30,4 +30,4 @@
 - A name is 1 to 16 ASCII letters or digits, and case is ignored everywhere. A trader may be connected more than once.
 - Before signing in, a wrong key, a line that isn't a command or five silent minutes closes the connection. A line over 256 bytes always does.
 - A join that's refused because its name is taken still counts against its address. Those counts start again when the server does.
-- The quotas are 100,000 traders, 100 joins an hour from one address other than the server's own, 16 farm carts in a load, and 1,000,000 coins for a bid or a clue. A trader who owns 50 carts can't bid. After a burst of 100, a connection is slowed to 20 commands a second.
+- The quotas are 100,000 traders, 100 joins an hour from one address other than the server's own, 16 farm carts in a load, and 1,000,000 coins for a bid or a clue. A trader who owns 50 carts can't bid. After a burst of 100, a trader is slowed to 20 commands a second, over all of their connections.

@@ -1,9 +1,9 @@
 // Handles one connection.
 import error
 import net
-import rate_limit
 import tasks
 import server/listener
+import server/rate
 import server/rules
 import ./commands
 import ./door
@@ -14,8 +14,9 @@ import ./state { database }
 import ./terms { coins_text, Name }
 import ./traders
 
-// A client that sends commands faster than this is slowed down.
-const command_rate = rate_limit.BucketLimit { n: 20, per: 1s, burst: 100 }
+// A trader who sends commands faster than this is slowed down. All of their connections share it,
+// or they could hold up everyone else's bids by opening more.
+const command_rate = rate.Rate { name: "commands", n: 20, per: 1s, burst: 100 }
 
 pub const options: listener.Options = listener.Options {
   idle_timeout: 5m,
@@ -44,11 +45,11 @@ pub fn handle_connection(edit connection: listener.Connection) {
   connection.idle_timeout = forever  // A trader may only listen.
   connection.read_timeout = 5m
   var heard = database.state().news.latest()
-  var allowance = rate_limit.Bucket.full(command_rate, Clock.monotonic())
   loop {
     line = next_line(edit connection, name, edit heard)
-    while allowance.try_take(command_rate, Clock.monotonic()) is :wait(delay) {
+    while not rate.spend(command_rate, name, 1) {
       connection.flush()
+      delay = Duration.from_ms(rate.remaining(command_rate, name).wait_ms)
       if tasks.sleep(delay) is not :woke { return }
     }
 
