@@ -48,6 +48,15 @@ class Trader:
         assert lines[-1].startswith("OK"), (line, lines)
         return lines
 
+    def least_time(self, line):
+        """The least of many tries, so that a busy machine makes no difference."""
+        times = []
+        for _ in range(40):
+            began = time.perf_counter()
+            self.attempt(line)
+            times.append(time.perf_counter() - began)
+        return min(times)
+
     def market(self):
         while len(lines := self.ask("market")) == 2:  # The first carts may not be in yet.
             time.sleep(0.05)
@@ -128,9 +137,12 @@ def largest_load():
         ann, stranger = Trader(ann.login), Trader("join stranger")
         assert ann.totals(load) == [eggs]
 
-        began = time.time()
+        # Everyone waits while a notebook is worked out, so knowing less mustn't cost much more.
+        solved, unsolved = ann.least_time(f"notebook {load}"), stranger.least_time(f"notebook {load}")
+        print(f"a notebook took {solved * 1000:.2f} ms with clues, and {unsolved * 1000:.2f} without")
+        assert unsolved < 10 * solved
+
         blind = stranger.totals(load)
-        print(f"a notebook listed {len(blind)} totals in {time.time() - began:.3f} s")
         heading = stranger.ask(f"notebook {load}")[0]
         fewest, most = map(int, re.search(r"(\d+) to (\d+) eggs", heading).groups())
         assert blind == list(range(fewest, most + 1))
