@@ -41,17 +41,58 @@ pub fn totals(cart: Cart, name: Name) -> List<Int> {
 
 // Marks each number up to `most` that's one of `firsts` plus one of `seconds`.
 fn mark_sums(firsts: [Int], seconds: [Int], most: cart.Eggs) -> List<Bool> {
+  proved require every first in firsts, second in seconds {
+    first >= 1 and second >= 1 and first + second <= most
+  }
+
+  claim never panics
   claim result.size == most + 1
   claim every sum in 0..most + 1 {
     result[sum] == any first in firsts { seconds.has(sum - first) }
   }
 
+  // A wide load has millions of pairs, so the longer list is marked in a row that's added whole.
+  (shorter, longer) = if firsts.size < seconds.size { (firsts, seconds) } else { (seconds, firsts) }
   var is_sum = List.filled(most + 1, false)
-  for first in firsts {
-    for second in seconds { is_sum[first + second] = true }
+  if shorter.is_empty() { return is_sum }
+  (least, row) = mark_row(longer)
+  for done, number in shorter {
+    invariant is_sum.size == most + 1
+    invariant every sum in 0..most + 1 {
+      is_sum[sum] == any earlier in shorter[..done] { longer.has(sum - earlier) }
+    }
+
+    add_marks(edit is_sum, number + least, row)
   }
 
   is_sum
+}
+
+// Returns the least of the numbers, and a mark for each one from there to the greatest.
+fn mark_row(numbers: [Int]) -> (Int, List<Bool>) {
+  proved require not numbers.is_empty() and every n in numbers { cart.Eggs.of(n) is not none }
+  claim never panics
+  claim numbers.has(result.0) and numbers.has(result.0 + result.1.size - 1)
+  claim every n: Int {
+    numbers.has(n) == (0 <= n - result.0 < result.1.size and result.1[n - result.0])
+  }
+
+  least = numbers.min() else panic("there are numbers")
+  greatest = numbers.max() else panic("there are numbers")
+  var row = List.filled(greatest + 1 - least, false)
+  for number in numbers { row[number - least] = true }
+
+  (least, row)
+}
+
+// Adds the row's marks to those that are there, from `start` on.
+fn add_marks(edit marks: [Bool], start: Int, row: [Bool]) {
+  require 0 <= start <= marks.size - row.size
+  claim every i in 0..marks.size {
+    marks[i] == ((old marks)[i] or (0 <= i - start < row.size and row[i - start]))
+  }
+
+  for i in 0..row.size { marks[start + i] = marks[start + i] or row[i] }
 }
 
 // A notebook never rules out what's really in the cart.
