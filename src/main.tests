@@ -344,3 +344,27 @@ test "caterers give up in time, and others take their place" {
     expect heard.count("wants full trays") == heard.count("gives up waiting")
   })
 }
+
+test "carts keep coming after a clock that ran a day fast is put right" {
+  with_server(() => {
+    _ = join("ann")
+    for jump in [24h, -24h] {
+      scenarios.move_clock(jump)
+      wait(2s)
+    }
+
+    _ = send("ann", "")
+    wait(46s)
+    expect send("ann", "").contains("rolls in")
+  })
+}
+
+test "a restart with a quicker pace doesn't wait for the old one" {
+  scenarios.run(main, settings: ["--listen", "127.0.0.1:8090", "--pace", "86400"], () => {
+    wait(2s)
+    start(["--listen", "127.0.0.1:8090", "--pace", "45"])
+    _ = join("ann")
+    wait(46s)
+    expect send("ann", "").contains("rolls in")
+  })
+}

@@ -21,6 +21,15 @@ test "a trader with nothing left can sweep for a fresh start, every ten minutes"
   expect game.say("ann", "sweep") == "OK You sweep the market for 500 coins, and now have 500."
 }
 
+test "a sweep while the clock ran a day fast doesn't keep a ruined trader out for a day" {
+  var game = new_game([])
+  for jump in [24h, 10m - 24h] {
+    pay_town(edit game.state, "ann", Coins(game.purse("ann")))
+    game.now += jump
+    expect game.say("ann", "sweep").starts_with("OK")
+  }
+}
+
 test "the best traders are those who have filled trays with the most eggs" {
   var game = new_game([(20, 80, 24), (20, 80, 60), (20, 80, 73), (20, 80, 30)])
   for caterer in [caterers.Caterer.bakery, caterers.Caterer.wedding] { game.order(caterer) }
