@@ -368,3 +368,42 @@ test "a restart with a quicker pace doesn't wait for the old one" {
     expect send("ann", "").contains("rolls in")
   })
 }
+
+// Reads a time such as 3:45 from a listing.
+fn seconds_in(cell: Str) -> Int {
+  [minutes, seconds] = cell.split(':').filter_map(part => part.to_int()) else panic("not a time")
+  60 * minutes + seconds
+}
+
+test "whatever the clock and the pace have been, carts and caterers come at today's pace" (
+  seed: u32,
+) {
+  var rng = random.new(seed)
+  paces = [10, 45, 3_600, 86_400]
+  jumps = [1s, 50s, 2m, 1h, 24h * 365]
+  with_server(() => {
+    login = join("ann")
+    var pace = 45
+    for _ in 0..4 {
+      jump = jumps[rng.below(jumps.size)]
+      match rng.below(3) {
+        0 => scenarios.move_clock(jump)
+        1 => scenarios.move_clock(-jump)
+        else => {
+          pace = paces[rng.below(paces.size)]
+          start(["--listen", "127.0.0.1:8090", "--pace", "{pace}"])
+        }
+      }
+
+      // The store's time stands still through a step back of up to a minute.
+      wait(62s)
+      _ = send("viewer", login)
+      carts = rows("viewer", "market")
+      expect carts.size == 5
+      for ahead, cart in carts { expect seconds_in(cart[2]) <= (ahead + 1) * pace }
+      for order in rows("viewer", "orders") { expect seconds_in(order[3]) <= 19 * pace }
+
+      scenarios.close("viewer")
+    }
+  })
+}

@@ -30,6 +30,17 @@ test "a sweep while the clock ran a day fast doesn't keep a ruined trader out fo
   }
 }
 
+test "whatever the clock has done, a ruined trader waits ten minutes at most" (jumps: List<i32>) {
+  var game = new_game([])
+  for jump in jumps {
+    pay_town(edit game.state, "ann", Coins(game.purse("ann")))
+    game.now += Duration.from_seconds(jump)
+    if game.say("ann", "sweep").starts_with("OK") { continue }
+    game.now += 10m
+    expect game.say("ann", "sweep").starts_with("OK")
+  }
+}
+
 test "the best traders are those who have filled trays with the most eggs" {
   var game = new_game([(20, 80, 24), (20, 80, 60), (20, 80, 73), (20, 80, 30)])
   for caterer in [caterers.Caterer.bakery, caterers.Caterer.wedding] { game.order(caterer) }
