@@ -18,14 +18,15 @@
 - A cart's reserve is the grocer's price for the middle of its range.
 - A bid's coins are set aside until the cart leaves. Others see how many bids there are, and then the winner and the price.
 - A tie between bids or offers goes to the earlier one, and changing yours makes it the latest.
-- An auction whose time ran out while the server was down is settled when it starts again. Carts and orders keep their deadlines if `--pace` or the clock is changed.
+- An auction whose time ran out while the server was down is settled when it starts again.
+- If the clock is set back or `--pace` is lowered, deadlines are brought forward. The next cart then leaves within one pace, the one after it within two, and an order within 19. A deadline is never put off.
 - A cart that's won stays covered. Only its owner can have it packed, but anyone can still trade clues about it, and read their own notebook for it.
 - A clue's seller keeps it, and its buyer may sell it on. Nobody can pay for a clue that they already hold, but they can pay for one that their other clues imply.
 - Only the first offer of each clue is announced. A sale is told only to its seller.
 - Combining makes a cart with a new number, and ends the offers about its two parts. Everyone's clues about the parts still count in their notebooks.
 - Four caterers have orders at a time, each for 10 to 19 times the pace. A caterer takes any load, but only an exact one ends the order.
 - A cart's count is announced when it's sold to the grocer or a caterer, or leaves unsold.
-- `sweep` tops a purse up to 500 coins, at most every ten minutes, for a trader with no carts and no bids.
+- `sweep` tops a purse up to 500 coins, at most every ten minutes, for a trader with no carts and no bids. Setting the clock back to before a sweep ends its wait.
 - News isn't kept for traders who are away. One who falls 1,000 notices behind is told that they missed some.
 - A name is 1 to 16 ASCII letters or digits, and case is ignored everywhere. A trader may be connected more than once.
 - Before signing in, a wrong key, a line that isn't a command or five silent minutes closes the connection. A line over 256 bytes always does.

@@ -20,6 +20,8 @@ pub fn Auction.new(closes: Moment, reserve: Price) -> Auction { Auction { closes
 
 pub fn Auction.is_open(self, now: Moment) -> Bool { now < @closes }
 
+pub fn Auction.close_by(edit self, latest: Moment) { @closes = min(@closes, latest) }
+
 // The coins that are set aside for all of the bids.
 pub fn Auction.held(self) -> Int { @bids.sum(bid => bid.coins) }
 

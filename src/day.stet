@@ -10,6 +10,10 @@ import ./terms { CartId, Name }
 const carts_on_sale = 5
 const orders_wanted = 4
 
+// In paces. An order outlasts every cart on sale, so there's time to buy a load for it.
+const shortest_order = 2 * carts_on_sale
+const longest_order = 2 * shortest_order - 1
+
 // A cart's range starts between `smallest` and twice that.
 table Load | smallest: Int {
   basket   | 25
@@ -17,14 +21,23 @@ table Load | smallest: Int {
   wagon    | 160
 }
 
-pub fn has_work(state: State, now: Moment) -> Bool {
+pub fn has_work(state: State, now: Moment, pace: Duration) -> Bool {
+  for ahead, auction in state.auctions.all().values() {
+    if not auction.is_open(now) or auction.closes > latest_close(now, pace, ahead) { return true }
+  }
+
   state.auctions.size() < carts_on_sale
-    or state.auctions.all().values().any(auction => not auction.is_open(now))
     or state.open_orders(now).size < orders_wanted
+    or state.orders.all().values().any(order => order.closes > now + pace * longest_order)
 }
+
+// The latest that a cart may leave, with this many ahead of it.
+fn latest_close(now: Moment, pace: Duration, ahead: Size) -> Moment { now + pace * (ahead + 1) }
 
 // Replaces the carts and the orders whose time is up. Carts leave `pace` apart.
 pub fn advance(edit state: State, now: Moment, pace: Duration) {
+  require pace > 0s
+
   // **Auctions.** Each cart whose time is up goes to its winner, who is charged the auction's
   // price. The rest of every bid comes back, and no other cart or coin moves.
   claim every name: Name {
@@ -35,22 +48,26 @@ pub fn advance(edit state: State, now: Moment, pace: Duration) {
 
   claim every id: CartId {
     if (old state).carts.row(id) is not none and (old state).is_valid() {
-      ledger.has_kept_time(old state, state, now, id)
+      if (old state).auctions.row(id) is some(auction) and now < auction.closes {
+        ledger.is_at_most_hastened(old state, state, id, now + pace)
+      } else {
+        ledger.has_kept_time(old state, state, now, id)
+      }
     }
   }
 
   close_auctions(edit state, now)
+  hasten_auctions(edit state, now, pace)
   while state.auctions.size() < carts_on_sale {
     last = state.auctions.all().values().map(auction => auction.closes).max() else now
     roll_in(edit state, random_cart(state.new_cart_id()), last + pace)
   }
 
   close_orders(edit state, now)
+  hasten_orders(edit state, now + pace * longest_order)
   while state.orders.size() < orders_wanted {
     idle = Caterer.all.filter(caterer => not state.orders.has(caterer.name))
-
-    // An order outlasts every cart on sale, so there's time to buy a load for it.
-    closes = now + pace * (2 * carts_on_sale + Random.below(2 * carts_on_sale))
+    closes = now + pace * (shortest_order + Random.below(longest_order - shortest_order + 1))
     place_order(edit state, Order { caterer: idle[Random.below(idle.size)], closes })
   }
 }
@@ -102,6 +119,20 @@ pub fn close_auctions(edit state: State, now: Moment) {
   }
 }
 
+// A deadline that was set by a fast clock or a slower pace would hold up the market until it came.
+fn hasten_auctions(edit state: State, now: Moment, pace: Duration) {
+  require pace > 0s
+  claim every id: CartId { ledger.is_at_most_hastened(old state, state, id, now + pace) }
+
+  for ahead, id in state.auctions.all().keys() {
+    invariant every each: CartId {
+      ledger.is_at_most_hastened(old state, state, each, now + pace)
+    }
+
+    _ = state.auctions.update(id, auction => auction.close_by(latest_close(now, pace, ahead)))
+  }
+}
+
 pub fn place_order(edit state: State, order: Order) {
   caterer = order.caterer
   state.orders.insert(caterer.name, order)
@@ -115,5 +146,11 @@ fn close_orders(edit state: State, now: Moment) {
     if order.is_open(now) { continue }
     state.orders.remove(name)
     state.news.announce("The {name} gives up waiting.")
+  }
+}
+
+fn hasten_orders(edit state: State, latest: Moment) {
+  for (name, order) in state.orders.all().to_list() {
+    if order.closes > latest { state.orders.put(name, Order { ..order, closes: latest }) }
   }
 }

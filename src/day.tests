@@ -28,3 +28,18 @@ test "a new cart's count may be anywhere in its range" {
   expect quarters.all(count => 1_050 < count < 1_450)
   expect 20 < lowest < 120 and 20 < highest < 120
 }
+
+test "while the clock and the pace are steady, no deadline moves" (gaps: List<u16>) {
+  var state = State.new(), now = Moment.epoch()
+  for gap in gaps {
+    now += Duration.from_ms(gap)
+    before = copy state
+    advance(edit state, now, 10s)
+    expect not has_work(state, now, 10s)
+    for (id, auction) in before.auctions.all().to_list() {
+      if auction.is_open(now) { expect state.auctions.get(id)?.closes == auction.closes }
+    }
+
+    for order in before.open_orders(now) { expect state.orders.get(order.caterer.name) == order }
+  }
+}

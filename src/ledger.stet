@@ -120,6 +120,20 @@ pub spec fn is_untouched(before: State, after: State, id: CartId) -> Bool {
     and identical(after.owners.row(id), before.owners.row(id))
 }
 
+// True if nothing has happened to the cart, except that its auction may end sooner. That's never
+// brought forward to before `soonest`, so bidders have time to see it.
+pub spec fn is_at_most_hastened(before: State, after: State, id: CartId, soonest: Moment) -> Bool {
+  identical(after.carts.row(id), before.carts.row(id))
+    and identical(after.owners.row(id), before.owners.row(id))
+    and match (before.auctions.row(id), after.auctions.row(id)) {
+      (some(was), some(auction)) => auction.bids == was.bids
+        and auction.reserve == was.reserve
+        and min(was.closes, soonest) <= auction.closes <= was.closes
+      (none, none) => true
+      else => false
+    }
+}
+
 // True if the cart's auction has been settled if its time is up, and else nothing has happened to
 // it.
 pub spec fn has_kept_time(before: State, after: State, now: Moment, id: CartId) -> Bool {

@@ -27,7 +27,7 @@ data Options is cli.Cli {
 
 fn keep_time(pace: Duration) {
   loop {
-    if day.has_work(database.state(), Clock.now()) {
+    if day.has_work(database.state(), Clock.now(), pace) {
       database.change(
         rules.no_caller(),
         (state, tx) => day.advance(edit state, tx.now, pace),

@@ -76,7 +76,11 @@ pub fn sweep(edit state: State, now: Moment, name: Name) -> Text {
   Trader { coins, last_swept, .. } = account(state, name)
   has_stake = state.held_for_bids(name) > 0 or not state.carts_of(name).is_empty()
   if has_stake or coins >= fresh_start_coins { fail Refusal.not_ruined }
-  if last_swept is some(last) and now < last + time_between_sweeps { fail Refusal.swept_lately }
+
+  // A sweep that seems to be in the future was made before the clock was set back.
+  if last_swept is some(last) and last <= now < last + time_between_sweeps {
+    fail Refusal.swept_lately
+  }
 
   wage = fresh_start_coins - coins
   earn_from_town(edit state, name, wage)
