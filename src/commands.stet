@@ -64,6 +64,17 @@ pub fn run(edit state: State, now: Moment, name: Name, command: Command) -> Text
     ledger.has_right_offers(old state, state, name, command)
   }
 
+  // **Terms of sale.** No command moves an auction's end or its reserve.
+  claim if succeeds {
+    every id: CartId {
+      state.auctions.row(id)?.closes == (old state).auctions.row(id)?.closes
+        and state.auctions.row(id)?.reserve == (old state).auctions.row(id)?.reserve
+    }
+  }
+
+  // **Fair play.** Nobody acts after a deadline, packs a rival's cart, or sweeps unless ruined.
+  claim if succeeds { ledger.is_fair(old state, now, name, command) }
+
   // **Carts.** A cart is gone just when its owner gives it up, and a new one is the sender's.
   claim if succeeds and (old state).is_valid() {
     every id: CartId {

@@ -4,6 +4,7 @@ import ./bidding
 import ./cart { Cart, FarmEggs }
 import ./caterers { Caterer }
 import ./ledger
+import ./news
 import ./state { Order, State }
 import ./terms { CartId, Name }
 
@@ -55,6 +56,9 @@ pub fn advance(edit state: State, now: Moment, pace: Duration) {
       }
     }
   }
+
+  // **The clock's news.** It comes only from these four, so nothing can add to an auction's result.
+  claim never uses news.News.add except [bidding.settle, roll_in, place_order, close_orders]
 
   close_auctions(edit state, now)
   hasten_auctions(edit state, now, pace)

@@ -4,6 +4,7 @@ import error
 import server/listener
 import server/rate
 import server/rules
+import server/saved_state
 import ./refusal { Refusal }
 import ./state { database }
 import ./terms { Name }
@@ -18,9 +19,10 @@ const how_to_enter = "Type `join NAME` if you're new here, or `login NAME KEY` i
 // should be closed.
 pub fn admit(edit connection: listener.Connection) -> Name? {
   // **Signing in.** A client gets a name only by giving its key, or by being the first to ask for
-  // it.
+  // it, once that's saved.
   claim if succeeds and result is some(admitted) {
-    traders.has_key(name: admitted) returned true or traders.join(name: admitted) returned _
+    traders.has_key(name: admitted) returned true
+      or (traders.join(name: admitted) returned _ and saved_state.Database.change returned _)
   }
 
   connection.send("ONE EGG LEFT OVER, the market where nobody may count.\nOK {how_to_enter}\n")

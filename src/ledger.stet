@@ -1,6 +1,6 @@
 // What each command and each auction may do to traders' property. These are terms for the claims in
 // commands.stet, bidding.stet and day.stet. They repeat the prices on purpose, so that a slip in
-// the code doesn't change them too.
+// the code doesn't change them too. The caterers' trays and prices are shared with the code.
 import ./auction { Auction, Bid }
 import ./protocol { Command }
 import ./stall { Offer }
@@ -23,6 +23,19 @@ pub spec fn is_owner(state: State, name: Name, id: CartId) -> Bool {
 
 pub spec fn eggs_in(state: State, id: CartId) -> Int {
   if state.carts.row(id) is some(cart) { cart.count() } else { 0 }
+}
+
+// False for a command that has to be refused, although the sender could pay for it.
+pub spec fn is_fair(state: State, now: Moment, sender: Name, command: Command) -> Bool {
+  match command {
+    :bid(id, _) | :retract(id) => state.auctions.row(id) is some(auction) and now < auction.closes
+    :deliver(_, caterer) => state.orders.row(caterer.name) is some(order) and now < order.closes
+    :pack(id, _) => state.owners.row(id) is none or is_owner(state, sender, id)
+    :sweep => purse(state, sender) < 500 and every id: CartId {
+      not is_owner(state, sender, id) and every bid in bids_on(state, id) { bid.bidder != sender }
+    }
+    else => true
+  }
 }
 
 // What a trader's purse gains when `sender`'s command is accepted.

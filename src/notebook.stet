@@ -1,6 +1,6 @@
 // Works out which totals a cart could hold, as far as one trader knows.
 import ./cart { Cart, Clue }
-import ./terms { Name }
+import ./terms { CartId, Name }
 
 // What it means for a total to be consistent with a trader's clues.
 pub spec fn could_hold(cart: Cart, name: Name, total: Int) -> Bool {
@@ -106,8 +106,14 @@ pub proof fn true_count_is_listed(cart: Cart, name: Name) {
 }
 
 // Combining loses nothing that a trader knew, and tells them nothing new.
-pub proof fn knowledge_is_carried_forward(first: Cart, second: Cart, name: Name, total: Int) {
-  claim if cart.combine(0, first, second) is some(both) {
+pub proof fn knowledge_is_carried_forward(
+  id: CartId,
+  first: Cart,
+  second: Cart,
+  name: Name,
+  total: Int,
+) {
+  claim if cart.combine(id, first, second) is some(both) {
     totals(both, name).has(total)
       == any share in totals(first, name) { totals(second, name).has(total - share) }
   }
