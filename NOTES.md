@@ -2,6 +2,10 @@
 
 ## Open questions
 - SPEC.md doesn't say who may open an account. Anyone who can reach the server may, so one person can take several names and pass their starting coins to one of them by selling clues. A lost key can't be recovered, and a name is never freed.
+- Should a name cost something, such as an invitation? At 100 joins an hour, one address can fill the market for good in six weeks. Each name also has its own allowance of commands, and 2,000 names flooding the server delay everyone's bids by about 0.4 s. A proxy on the server's own machine, as for TLS, turns the limit on joins off.
+- Should a join that's refused count against its address? It does, which limits how fast names can be probed, but 100 tries at a taken name shut a whole café out for an hour.
+- Should a trader be charged for a clue that their notebook already implies? They are, even for a load whose parts they packed in that size, since only that gets them a certificate to sell. It could instead be refused, or certified for nothing.
+- SPEC.md gives no number of players. A cart is saved whole with all of its clues, so a clue costs more to record the more traders hold one: about 3 ms with 4,000 on a cart. For far more than that, clues would need a table of their own.
 - SPEC.md gives no end to the game, so the market runs for good, and scores never reset.
 
 ## What must always hold
@@ -30,5 +34,5 @@
 - News isn't kept for traders who are away. One who falls 1,000 notices behind is told that they missed some.
 - A name is 1 to 16 ASCII letters or digits, and case is ignored everywhere. A trader may be connected more than once.
 - Before signing in, a wrong key, a line that isn't a command or five silent minutes closes the connection. A line over 256 bytes always does.
-- A join that's refused because its name is taken still counts against its address. Those counts start again when the server does.
+- The counts of joins and commands start again when the server does.
 - The quotas are 100,000 traders, 100 joins an hour from one address other than the server's own, 16 farm carts in a load, and 1,000,000 coins for a bid or a clue. A trader who owns 50 carts can't bid. After a burst of 100, a trader is slowed to 20 commands a second, over all of their connections.
