@@ -324,6 +324,12 @@ fn win_next_cart(name: Str) -> Int {
 test "a cart that's sold and combined at once goes just one way" {
   with_server(() => {
     _ = send("also-ann", join("ann"))
+
+    // Bob pays Ann for a clue, since two wagons can cost more than she starts with.
+    _ = join("bob")
+    for line in ["pack 5 2", "offer 5 2 3000"] { _ = send("ann", line) }
+
+    expect ask("bob", "buy 5 2 3000").starts_with("OK")
     expect [win_next_cart("ann"), win_next_cart("ann")] == [1, 2]
     moves = [("ann", "sell 1"), ("also-ann", "combine 1 2")]
     replies = simulate(only: [], () => tasks.map(moves, ((client, line)) => ask(client, line)))
