@@ -40,6 +40,7 @@ pub fn settle(edit state: State, id: CartId, auction: Auction) {
   }
 
   claim every name: Name { ledger.purse(state, name) >= ledger.purse(old state, name) }
+  claim state.keeps_keys_of(old state)
   claim ledger.is_settled(old state, state, id, auction)
   claim every other: CartId { other == id or ledger.is_untouched(old state, state, other) }
 
@@ -64,6 +65,8 @@ pub fn settle(edit state: State, id: CartId, auction: Auction) {
       ledger.purse(state, name)
         == ledger.purse(old state, name) + ledger.staked(auction.bids[..done], name)
     }
+
+    invariant state.keeps_keys_of(old state)
 
     traders.credit(edit state, bid.bidder, bid.coins)
   }

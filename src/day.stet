@@ -57,18 +57,39 @@ pub fn advance(edit state: State, now: Moment, pace: Duration) {
     }
   }
 
+  // These are what `State.rules` asks of every change.
+  claim if (old state).is_valid() { state.is_valid() and state.keeps_carts_of(old state) }
+  claim state.keeps_keys_of(old state)
+
   // **The clock's news.** It comes only from these four, so nothing can add to an auction's result.
   claim never uses news.News.add except [bidding.settle, roll_in, place_order, close_orders]
 
   close_auctions(edit state, now)
   hasten_auctions(edit state, now, pace)
+  fill_market(edit state, now, pace)
+
+  close_orders(edit state, now)
+  hasten_orders(edit state, now + pace * longest_order)
+  fill_orders(edit state, now, pace)
+}
+
+fn fill_market(edit state: State, now: Moment, pace: Duration) {
+  claim state.last_cart_id >= (old state).last_cart_id
+  claim every id: CartId {
+    ledger.is_untouched(old state, state, id)
+      or ((old state).last_cart_id < id <= state.last_cart_id
+        and state.carts.row(id) is some(cart)
+        and cart.id == id
+        and cart.origin is :farm)
+  }
+
   while state.auctions.size() < carts_on_sale {
     last = state.auctions.all().values().map(auction => auction.closes).max() else now
     roll_in(edit state, random_cart(state.new_cart_id()), last + pace)
   }
+}
 
-  close_orders(edit state, now)
-  hasten_orders(edit state, now + pace * longest_order)
+fn fill_orders(edit state: State, now: Moment, pace: Duration) {
   while state.orders.size() < orders_wanted {
     idle = Caterer.all.filter(caterer => not state.orders.has(caterer.name))
     closes = now + pace * (shortest_order + Random.below(longest_order - shortest_order + 1))
@@ -106,6 +127,7 @@ pub fn close_auctions(edit state: State, now: Moment) {
   }
 
   claim every id: CartId { ledger.has_kept_time(old state, state, now, id) }
+  claim state.keeps_keys_of(old state)
 
   auctions = state.auctions.all().to_list()
   for done, (id, auction) in auctions {
@@ -114,6 +136,7 @@ pub fn close_auctions(edit state: State, now: Moment) {
         == ledger.purse(old state, name) + ledger.refunds_due(auctions[..done], now, name)
     }
 
+    invariant state.keeps_keys_of(old state)
     invariant every i in 0..done { ledger.has_kept_time(old state, state, now, auctions[i].0) }
     invariant every other: CartId {
       (any i in 0..done { auctions[i].0 == other }) or ledger.is_untouched(old state, state, other)

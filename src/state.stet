@@ -103,7 +103,7 @@ spec fn State.has_used_up(self, before: State, part: Cart) -> Bool {
 }
 
 // **Keys.** A trader is never removed, and nothing replaces their key.
-spec fn State.keeps_keys_of(self, before: State) -> Bool {
+pub spec fn State.keeps_keys_of(self, before: State) -> Bool {
   every name: Name {
     if before.traders.row(name) is some(trader) { @traders.row(name)?.key_hash == trader.key_hash }
   }
