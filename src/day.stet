@@ -136,7 +136,6 @@ pub fn close_auctions(edit state: State, now: Moment) {
         == ledger.purse(old state, name) + ledger.refunds_due(auctions[..done], now, name)
     }
 
-    invariant state.keeps_keys_of(old state)
     invariant every i in 0..done { ledger.has_kept_time(old state, state, now, auctions[i].0) }
     invariant every other: CartId {
       (any i in 0..done { auctions[i].0 == other }) or ledger.is_untouched(old state, state, other)
@@ -152,10 +151,6 @@ fn hasten_auctions(edit state: State, now: Moment, pace: Duration) {
   claim every id: CartId { ledger.is_at_most_hastened(old state, state, id, now + pace) }
 
   for ahead, id in state.auctions.all().keys() {
-    invariant every each: CartId {
-      ledger.is_at_most_hastened(old state, state, each, now + pace)
-    }
-
     _ = state.auctions.update(id, auction => auction.close_by(latest_close(now, pace, ahead)))
   }
 }

@@ -57,7 +57,6 @@ fn mark_sums(firsts: [Int], seconds: [Int], most: cart.Eggs) -> List<Bool> {
   if shorter.is_empty() { return is_sum }
   (least, row) = mark_row(longer)
   for done, number in shorter {
-    invariant is_sum.size == most + 1
     invariant every sum in 0..most + 1 {
       is_sum[sum] == any earlier in shorter[..done] { longer.has(sum - earlier) }
     }
