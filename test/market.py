@@ -138,8 +138,8 @@ def largest_load():
         assert ann.totals(load) == [eggs]
 
         # Everyone waits while a notebook is worked out, so knowing less mustn't cost much more.
-        solved, unsolved = ann.least_time(f"notebook {load}"), stranger.least_time(f"notebook {load}")
-        print(f"a notebook took {solved * 1000:.2f} ms with clues, and {unsolved * 1000:.2f} without")
+        solved, unsolved = (trader.least_time(f"notebook {load}") for trader in (ann, stranger))
+        print(f"a notebook took {solved * 1e3:.2f} ms with clues, and {unsolved * 1e3:.2f} without")
         assert unsolved < 10 * solved
 
         blind = stranger.totals(load)
