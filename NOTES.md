@@ -1,12 +1,7 @@
 # Notes
 
 ## Open questions
-- SPEC.md doesn't say who may open an account. Anyone who can reach the server may, so one person can take several names and pass their starting coins to one of them by selling clues. A lost key can't be recovered, and a name is never freed.
-- Should a name cost something, such as an invitation? At 100 joins an hour, one address can fill the market for good in six weeks. Each name also has its own allowance of commands, and 2,000 names flooding the server delay everyone's bids by about 0.4 s. A proxy on the server's own machine, as for TLS, turns the limit on joins off.
-- Should a join that's refused count against its address? It does, which limits how fast names can be probed, but 100 tries at a taken name shut a whole café out for an hour.
-- Should a trader be charged for a clue that their notebook already implies? They are, even for a load whose parts they packed in that size, since only that gets them a certificate to sell. It could instead be refused, or certified for nothing.
-- SPEC.md gives no number of players. A cart is saved whole with all of its clues, so a clue costs more to record the more traders hold one: about 3 ms with 4,000 on a cart. For far more than that, clues would need a table of their own.
-- SPEC.md gives no end to the game, so the market runs for good, and scores never reset.
+There are none.
 
 ## What must always hold
 1. Every certified remainder is true of the cart it names.
@@ -16,18 +11,33 @@
 5. The highest bid wins the cart, and I never pay more than I agreed to, for a cart or a clue.
 6. No coin goes missing, and nobody but me can spend my coins or sell my carts.
 7. A trade that was confirmed to me is kept, even if the server crashes.
+8. A load that `plan` shows really fills those trays, and no load that's allowed gains more.
+9. A plan or a tried load rests on my clues alone. It tells me nothing of a count, or of anyone else's clues or bids.
+10. A tried load lists exactly the totals that I'd have after combining those carts.
+11. An auction's end stays put, unless it's further off than its place in the line allows, and then moves only that far.
 
 ## Other rules
+- Names are free, and anyone who can reach the server may join. A name is never freed, and a lost key stays lost.
+- A join that's refused counts against its address.
+- The market is meant for a few hundred players.
+- The game has no end, and scores never reset.
 - Five carts are on sale at a time. Each shows a range, and every count in it is equally likely.
 - A cart's reserve is the grocer's price for the middle of its range.
 - A bid's coins are set aside until the cart leaves. Others see how many bids there are, and then the winner and the price.
 - A tie between bids or offers goes to the earlier one, and changing yours makes it the latest.
 - An auction whose time ran out while the server was down is settled when it starts again.
-- If the clock is set back or `--pace` is lowered, deadlines are brought forward. The next cart then leaves within one pace, the one after it within two, and an order within 19. A deadline is never put off.
+- If the clock is set back or `--pace` is lowered, deadlines are brought forward. The next cart's place in the line allows it one pace, the one after it two, and so on. An order is allowed 19. A deadline is never put off.
 - A cart that's won stays covered. Only its owner can have it packed, but anyone can still trade clues about it, and read their own notebook for it.
-- A clue's seller keeps it, and its buyer may sell it on. Nobody can pay for a clue that they already hold, but they can pay for one that their other clues imply.
+- A clue's seller keeps it, and its buyer may sell it on. Nobody can pay for a clue that they already hold, but one that their other clues imply costs its full fee.
 - Only the first offer of each clue is announced. A sale is told only to its seller.
 - Combining makes a cart with a new number, and ends the offers about its two parts. Everyone's clues about the parts still count in their notebooks.
+- `combine` with several carts does what combining them two at a time from the left would, with the same numbers and news, and gives only the last step's reply. It's all or nothing, even in a crash.
+- `notebook` tries a load of any carts, whoever owns them. It refuses a repeated or unknown cart, or too many farm carts.
+- In `plan`, a load is sure if every total that my notebook allows for it fills the trays. Its gain is the caterer's pay for its least total, less the reserves of its carts on sale, less the grocer's pay for the least totals of my own carts in it.
+- The best load has the greatest gain. Ties go to lower reserves, then fewer carts, then the lower number where the two rising lists first differ. Rows are planned separately, so they may share carts.
+- A `now` load has only my carts. A `later` load has at least one that's on sale, and each of those must leave before the order does. Their reserves together must be at most my purse plus my bids on those same carts. A cart whose time is up is no longer on sale, as for `bid`.
+- A `later` row is shown only if it gains more than the `now` row, or more than 0 if there's none, and never to a trader who owns too many carts to bid.
+- Trying a load and `plan` are free, and change nothing. With the fullest yard, `plan` takes about as long as `notebook`.
 - Four caterers have orders at a time, each for 10 to 19 times the pace. A caterer takes any load, but only an exact one ends the order.
 - A cart's count is announced when it's sold to the grocer or a caterer, or leaves unsold.
 - `sweep` tops a purse up to 500 coins, at most every ten minutes, for a trader with no carts and no bids. Setting the clock back to before a sweep ends its wait.
