@@ -109,7 +109,7 @@ pub fn Cart.copy_clue(edit self, seller: Name, buyer: Name, box: BoxSize) -> Clu
 }
 
 // Returns none if the two are made of too many farm carts already.
-pub fn combine(id: CartId, first: Cart, second: Cart) -> Cart? {
+pub fn combine(id: CartId, take first: Cart, take second: Cart) -> Cart? {
   claim (result is none) == (first.farm_carts + second.farm_carts > max_farm_carts)
 
   // **Combining.** The eggs add up exactly, and both parts are kept just as they were.

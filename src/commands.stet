@@ -39,6 +39,7 @@ pub fn look(state: State, now: Moment, name: Name, query: Query) -> Text {
     :orders => views.orders(state, now)
     :notebook => views.whole_notebook(state, now, name)
     :notebook_page(id) => views.notebook_page(state, now, name, id)
+    :tried_load(ids) => views.tried_page(state, now, name, ids)
     :clues(id) => views.clues_on_offer(state, name, id)
   }
 }

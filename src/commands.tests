@@ -246,6 +246,15 @@ fn expect_same_views(edit game: Game, model: Model) {
   }
 }
 
+fn expect_same_tried_load(edit game: Game, model: Model, viewer: Int, id: Int, other: Int) {
+  page = game.say(players[viewer], "notebook {id} {other}")
+  if id != other and model.loads.get(id) is some(first) and model.loads.get(other) is some(second) {
+    expect listed_totals(page) == model.possible(viewer, Load { farms: first.farms + second.farms })
+  } else {
+    expect page.starts_with("NO")
+  }
+}
+
 test "the market agrees with a plain model" {
   var reached = Map<Text, Int>()
   for seed in 0..180 {
@@ -280,6 +289,8 @@ test "the market agrees with a plain model" {
       id = 1 + rng.below(model.next_id)
       other = if verb == "combine" { 1 + rng.below(model.next_id) } else { 2 + rng.below(boxes) }
       coins = if verb == "bid" { 40 * (1 + rng.below(4)) } else { 1 + rng.below(prices) }
+
+      if verb == "combine" { expect_same_tried_load(edit game, model, player, id, other) }
 
       reply = game.say(players[player], line_for(verb, id, other, coins))
       ending = model.play(player, verb, id, other, coins)

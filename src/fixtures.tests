@@ -6,7 +6,7 @@ import ./commands
 import ./day
 import ./protocol
 import ./state { Order, State }
-import ./terms { Name }
+import ./terms { Coins, Name }
 import ./traders
 
 pub data Game { state: State, now: Moment }
@@ -20,6 +20,32 @@ pub fn new_game(carts: [(FarmEggs, FarmEggs, FarmEggs)]) -> Game {
 
   for (fewest, most, eggs) in carts { game.roll_in(fewest, most, eggs) }
   game
+}
+
+// Ann owns carts 1 to 3 and has 1,000 coins. Carts 6 to 10 are on sale for a minute, and four
+// orders outlast them. She knows that carts 1, 3 and 6 hold 53, 47 and 67.
+pub fn anns_game(in_cart_2: FarmEggs = 259, boxes_for_cart_6: [Int] = [5, 8]) -> Game {
+  var game = new_game([(28, 69, 53), (120, 268, in_cart_2), (30, 75, 47)])
+  game.win_all("ann")
+  for _ in 4..=5 { _ = game.state.new_cart_id() }
+
+  game.roll_in(37, 71, 67)
+  game.roll_in(160, 479, 162)
+  for _ in 8..=10 { game.roll_in(25, 60, 30) }
+  for caterer in [Caterer.bakery, :circus, :hospital, :wedding] { game.order(caterer) }
+  for clue in ["1 5", "1 7", "2 12", "3 6", "3 7"] { game.play("ann", "pack {clue}") }
+  for box in boxes_for_cart_6 { game.play("ann", "pack 6 {box}") }
+
+  game.set_purse("ann", 1_000)
+  game
+}
+
+pub fn Game.set_purse(edit self, name: Name, coins: Coins) {
+  traders.pay_town(edit @state, name, Coins(@purse(name))) catch _ {
+    panic("a purse covers itself")
+  }
+
+  traders.earn_from_town(edit @state, name, coins)
 }
 
 pub fn Game.roll_in(edit self, fewest: FarmEggs, most: FarmEggs, eggs: FarmEggs) {
@@ -48,6 +74,12 @@ pub fn Game.say(edit self, name: Name, line: Str) -> Text {
   } catch refusal {
     "NO {refusal.message()}"
   }
+}
+
+// Makes a move that has to be accepted.
+pub fn Game.play(edit self, name: Name, line: Str) {
+  reply = @say(name, line)
+  if reply.starts_with("NO") { panic("`{line}` was refused: {reply}") }
 }
 
 // Lets time pass without any new arrivals, and returns the news.

@@ -46,7 +46,10 @@ fn every_line(box: Int) -> List<Text> {
     for verb in ["notebook", "clues", "retract", "sell"] { lines.push("{verb} {id}") }
     for caterer in ["school", "bakery"] { lines.push("deliver {id} {caterer}") }
     for coins in [437, 438, 650, 9_000] { lines.push("bid {id} {coins}") }
-    for other in 1..=7 { lines.push("combine {id} {other}") }
+    for other in 1..=7 {
+      lines.extend(["combine {id} {other}", "notebook {id} {other} 4"])
+    }
+
     for size in [box, 7, 11] {
       lines.extend(["pack {id} {size}", "withdraw {id} {size}", "offer {id} {size} 9"])
       for limit in [1, 9] { lines.push("buy {id} {size} {limit}") }
@@ -133,6 +136,7 @@ test "no reply or news gives away a count, a rival's clue or a sealed bid" {
     "You have no bid",
     "That cart isn't yours",
     "That takes two",
+    "Cart 4 is named twice",
     "No such caterer",
     "Sweeping is for",
   ] {

@@ -1,13 +1,14 @@
 // Reads the lines that a signed-in trader sends.
 import ./caterers { Caterer }
 import ./refusal { Refusal }
-import ./terms { BoxSize, CartId, Price }
+import ./terms { BoxSize, CartId, CartIds, Price }
 
 pub type Query =
   | help
   | market
   | notebook
   | notebook_page(CartId)
+  | tried_load(CartIds)
   | clues(CartId?)
   | orders
   | me
@@ -32,7 +33,7 @@ const commands: List<(Text, Text)> = [
   ("market", "see the carts on sale"),
   ("orders", "see what the caterers want"),
   ("pack CART BOX", "learn what boxes of 2 to 12 leave over, for twice the size in coins"),
-  ("notebook [CART]", "see your clues, and the totals that are still possible"),
+  ("notebook [CART...]", "see your clues and the possible totals, or try 2 to 16 carts together"),
   ("clues [CART]", "see the certified clues on offer"),
   ("buy CART BOX COINS", "buy a clue from its cheapest seller, for at most that much"),
   ("offer CART BOX COINS", "sell copies of a clue that you hold"),
@@ -76,6 +77,7 @@ fn parse_words(words: [Str]) -> Request? {
     ["pack", cart, box] => :command(:pack(try number(cart), try box_size(box)))
     ["notebook"] => :query(:notebook)
     ["notebook", cart] => :query(:notebook_page(try number(cart)))
+    ["notebook", ..] => :query(:tried_load(try cart_ids(words[1..])))
     ["clues"] => :query(:clues(none))
     ["clues", cart] => :query(:clues(try number(cart)))
     ["buy", cart, box, coins] =>
@@ -99,6 +101,13 @@ fn parse_words(words: [Str]) -> Request? {
 }
 
 fn number(word: Str) -> Size? { Size.of(try word.to_int()) }
+
+fn cart_ids(words: [Str]) -> CartIds? {
+  var ids = List<CartId>()
+  for word in words { ids.push(try number(word)) }
+
+  CartIds.of(ids)
+}
 
 fn box_size(word: Str) -> BoxSize? { BoxSize.of(try number(word)) else fail Refusal.no_such_box }
 

@@ -1,7 +1,7 @@
 // Why the market refused a command. A refused command changes nothing, and no refusal depends on
 // how many eggs a cart holds.
 import ./cart
-import ./terms { Coins, coins_text }
+import ./terms { CartId, Coins, coins_text }
 import ./traders
 
 pub type Refusal =
@@ -23,6 +23,7 @@ pub type Refusal =
   | yard_full
   | not_yours
   | same_cart
+  | repeated_cart(CartId)
   | load_too_large
   | no_order
   | not_ruined
@@ -48,6 +49,7 @@ pub fn Refusal.message(self) -> Text {
     :yard_full => "Your yard is full. Sell or combine some carts first."
     :not_yours => "That cart isn't yours."
     :same_cart => "That takes two different carts."
+    :repeated_cart(id) => "Cart {id} is named twice."
     :load_too_large => "One load can be made of at most {cart.max_farm_carts} carts."
     :no_order => "No such caterer has an order open. Try `orders`."
     :not_ruined => "Sweeping is for traders with no carts, no bids and under {coins_text(traders.fresh_start_coins)}."

@@ -8,6 +8,7 @@ pub const grocer_price = 4  // for an egg
 
 pub type BoxSize = Int where smallest_box <= it <= largest_box
 pub type CartId = Int
+pub type CartIds = List<CartId> where it.size >= 2  // the carts that are named for one load
 pub type Coins = Int where 0 <= it
 pub type Price = Int where 1 <= it <= max_price
 pub type Name = Text where is_name(it)
@@ -19,3 +20,4 @@ fn is_name(text: Str) -> Bool {
 
 pub fn coins_text(coins: Int) -> Text { coins.with_noun("coin", "coins") }
 pub fn eggs_text(eggs: Int) -> Text { eggs.with_noun("egg", "eggs") }
+pub fn ids_text(ids: [CartId]) -> Text { ids.map(id => "{id}").join(" ") }

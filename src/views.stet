@@ -3,10 +3,11 @@ import unicode
 import ./auction { Auction }
 import ./cart { Cart, Clue }
 import ./caterers
+import ./loads
 import ./notebook
 import ./refusal { Refusal }
 import ./state { Order, State }
-import ./terms { CartId, coins_text, Name }
+import ./terms { CartId, CartIds, coins_text, ids_text, Name }
 import ./traders
 
 const line_width = 80
@@ -124,6 +125,12 @@ pub fn notebook_page(state: State, now: Moment, name: Name, id: CartId) -> Text 
   "{page(state, now, name, cart)}OK"
 }
 
+pub fn tried_page(state: State, now: Moment, name: Name, ids: CartIds) -> Text {
+  load = loads.tried(state, ids)
+  heading = "Carts {ids_text(ids)} together, {load.fewest} to {load.most} eggs"
+  "{heading}\n{page_body(state, now, name, load)}OK"
+}
+
 pub fn page(state: State, now: Moment, name: Name, cart: Cart) -> Text {
   claim result.contains(possible_totals(cart, name))
 
@@ -134,9 +141,13 @@ pub fn page(state: State, now: Moment, name: Name, cart: Cart) -> Text {
 
   var heading = "Cart {cart.id}, {cart.fewest} to {cart.most} eggs, {place}"
   if cart.origin is :combined(first, second) { heading.add(", made of {first.id} and {second.id}") }
+  "{heading}\n{page_body(state, now, name, cart)}"
+}
+
+pub fn page_body(state: State, now: Moment, name: Name, cart: Cart) -> Text {
   totals = notebook.totals(cart, name)
   chances = chances_line(totals, state.open_orders(now))
-  "{heading}\n{clue_lines(cart, name)}{totals_lines(totals)}{chances}"
+  "{clue_lines(cart, name)}{totals_lines(totals)}{chances}"
 }
 
 // Says how many of the possible totals would fill each caterer's trays.

@@ -1,0 +1,28 @@
+// Loads that are made of a list of carts.
+import ./cart { Cart }
+import ./refusal { Refusal }
+import ./state { State }
+import ./terms { CartIds }
+
+// No saved cart has this number.
+const unnumbered = 0
+
+pub fn refuse_repeats(ids: CartIds) {
+  for at, id in ids {
+    if ids[..at].has(id) {
+      fail if ids.size == 2 { Refusal.same_cart } else { Refusal.repeated_cart(id) }
+    }
+  }
+}
+
+// Returns the cart that these would make if they were combined, whoever owns them.
+pub fn tried(state: State, ids: CartIds) -> Cart {
+  refuse_repeats(ids)
+  var load = state.carts.get(ids[0]) else fail Refusal.no_such_cart
+  for id in ids[1..] {
+    next = state.carts.get(id) else fail Refusal.no_such_cart
+    load = cart.combine(unnumbered, load, next) else fail Refusal.load_too_large
+  }
+
+  load
+}
