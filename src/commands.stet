@@ -1,9 +1,9 @@
 // Carries out a signed-in trader's requests, and returns the replies. Nothing here waits.
 import unicode
 import ./bidding
-import ./cart
 import ./clues
 import ./ledger
+import ./loads
 import ./protocol { Command, Query }
 import ./state { State }
 import ./terms { CartId, Name }
@@ -135,13 +135,13 @@ pub fn run(edit state: State, now: Moment, name: Name, command: Command) -> Text
     }
   }
 
-  // **Shown loads.** The new cart is made of the two that were named, and the reply begins with
+  // **Shown loads.** The new cart is made of the ones that were named, and the reply begins with
   // its owner's totals for it.
-  claim if succeeds and command is :combine(first_id, second_id) {
+  claim if succeeds and command is :combine(ids) {
     state.carts.row(state.last_cart_id) is some(load)
-      and (old state).carts.row(first_id) is some(first)
-      and (old state).carts.row(second_id) is some(second)
-      and identical(cart.combine(state.last_cart_id, first, second), some(load))
+      and state.last_cart_id == (old state).last_cart_id + ids.size - 1
+      and load.id == state.last_cart_id
+      and loads.is_load_of(old state, load, ids)
       and result.starts_with(views.possible_totals(load, name))
       and result.ends_with("cart {state.last_cart_id}.")
   }
@@ -158,7 +158,7 @@ pub fn run(edit state: State, now: Moment, name: Name, command: Command) -> Text
     :buy(id, box, limit) => clues.buy(edit state, name, id, box, limit)
     :bid(id, coins) => bidding.bid(edit state, now, name, id, coins)
     :retract(id) => bidding.retract(edit state, now, name, id)
-    :combine(first, second) => yard.combine(edit state, name, first, second)
+    :combine(ids) => yard.combine(edit state, name, ids)
     :deliver(id, caterer) => yard.deliver(edit state, now, name, id, caterer)
     :sell(id) => yard.sell_to_grocer(edit state, name, id)
     :sweep => traders.sweep(edit state, now, name)

@@ -70,7 +70,7 @@ pub spec fn points(state: State, command: Command) -> Int {
 pub spec fn gives_up(command: Command, id: CartId) -> Bool {
   match command {
     :sell(cart) | :deliver(cart, _) => cart == id
-    :combine(first, second) => first == id or second == id
+    :combine(ids) => ids.has(id)
     else => false
   }
 }

@@ -2,10 +2,23 @@
 import ./cart { Cart }
 import ./refusal { Refusal }
 import ./state { State }
-import ./terms { CartIds }
+import ./terms { CartId, CartIds, Name }
 
 // No saved cart has this number.
 const unnumbered = 0
+
+// True if the load is these saved carts, tipped together from the left, and nobody has had it
+// packed along the way.
+pub spec fn is_load_of(state: State, load: Cart, ids: [CartId]) -> Bool {
+  if ids.size <= 1 {
+    return ids.size == 1 and identical(state.carts.row(ids[0]), some(load))
+  }
+
+  load.origin is :combined(first, second)
+    and is_load_of(state, first, ids[..ids.size - 1])
+    and identical(state.carts.row(ids[ids.size - 1]), some(second))
+    and every name: Name { load.clues_of(name).is_empty() }
+}
 
 pub fn refuse_repeats(ids: CartIds) {
   for at, id in ids {

@@ -338,6 +338,47 @@ test "a cart that's sold and combined at once goes just one way" {
   })
 }
 
+// Ann joins and wins carts 1 to 3. This returns the line that signs her in again.
+fn ann_wins_three_carts() -> Text {
+  login = join("ann")
+  _ = join("bob")
+  for line in ["pack 5 2", "offer 5 2 3000"] { _ = send("ann", line) }
+
+  expect ask("bob", "buy 5 2 3000").starts_with("OK")
+  expect List.filled_by(3, _ => win_next_cart("ann")) == [1, 2, 3]
+  login
+}
+
+test "whatever fails, several carts are combined wholly or not at all" {
+  with_server(() => {
+    login = ann_wins_three_carts()
+    reply = simulate(() => ask("ann", "combine 1 2 3"))
+
+    _ = send("again", login)
+    carts = send("again", "me").lines().first_where(line => line.starts_with("Carts: ")) else ""
+    if carts == "Carts: 1 2 3" {
+      expect not reply.starts_with("OK")
+    } else {
+      [_, load] = carts.words().list() else panic("she has one cart")
+      expect not reply.starts_with("NO")
+      expect send("again", "notebook {load}").contains(" and 3\n")
+    }
+  })
+}
+
+test "of two loads that share a cart and are made at once, just one is made" {
+  with_server(() => {
+    _ = send("also-ann", ann_wins_three_carts())
+    moves = [("ann", "combine 1 2 3"), ("also-ann", "combine 3 2")]
+    replies = simulate(only: [], () => tasks.map(moves, ((client, line)) => ask(client, line)))
+    expect replies.count(reply => reply.starts_with("OK")) == 1
+    expect replies.has("NO There's no such cart. It may have left.")
+
+    carts = if replies[0].starts_with("OK") { "10" } else { "1 9" }
+    expect send("ann", "me").contains("Carts: {carts}\n")
+  })
+}
+
 test "caterers give up in time, and others take their place" {
   with_server(() => {
     _ = join("ann")

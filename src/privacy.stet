@@ -12,7 +12,7 @@ import ./notebook
 import ./protocol { Command, Query }
 import ./refusal { Refusal }
 import ./state { State }
-import ./terms { CartId, Name }
+import ./terms { CartId, CartIds, Name }
 import ./views
 
 // True if two carts differ only in their counts and in other traders' clues.
@@ -115,7 +115,7 @@ pub proof fn acting_tells_no_more(a: State, b: State, now: Moment, name: Name, c
 
   match command {
     :pack(..) | :buy(..) => same_purchase(a, b, now, name, command)
-    :combine(first, second) => same_load(a, b, now, name, first, second)
+    :combine(ids) => same_load(a, b, now, name, ids)
     :bid(id, _) | :retract(id) => same_auction(a, b, name, id)
     :sweep => same_stakes(a, b, name)
     else => {}

@@ -47,7 +47,7 @@ fn every_line(box: Int) -> List<Text> {
     for caterer in ["school", "bakery"] { lines.push("deliver {id} {caterer}") }
     for coins in [437, 438, 650, 9_000] { lines.push("bid {id} {coins}") }
     for other in 1..=7 {
-      lines.extend(["combine {id} {other}", "notebook {id} {other} 4"])
+      lines.extend(["combine {id} {other}", "combine {id} {other} 4", "notebook {id} {other} 4"])
     }
 
     for size in [box, 7, 11] {

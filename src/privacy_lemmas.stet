@@ -137,20 +137,10 @@ proof fn same_purchase(a: State, b: State, now: Moment, name: Name, command: Com
   }
 }
 
-proof fn same_load(a: State, b: State, now: Moment, name: Name, first: CartId, second: CartId) {
+proof fn same_load(a: State, b: State, now: Moment, name: Name, ids: CartIds) {
   require markets_alike(a, b, name)
-  claim if reply(a, now, name, :combine(first, second)) returns in_a
-      and reply(b, now, name, :combine(first, second)) returns in_b {
+  claim if reply(a, now, name, :combine(ids)) returns in_a
+      and reply(b, now, name, :combine(ids)) returns in_b {
     in_a == in_b
-  }
-
-  if a.carts.row(first) is some(a1)
-      and a.carts.row(second) is some(a2)
-      and b.carts.row(first) is some(b1)
-      and b.carts.row(second) is some(b2)
-      and a.last_cart_id < Int.max_value()
-      and cart.combine(a.last_cart_id + 1, a1, a2) is some(load_a)
-      and cart.combine(a.last_cart_id + 1, b1, b2) is some(load_b) {
-    same_totals(load_a, load_b, name)
   }
 }

@@ -21,7 +21,7 @@ pub type Command =
   | buy(CartId, BoxSize, Price)
   | bid(CartId, Price)
   | retract(CartId)
-  | combine(CartId, CartId)
+  | combine(CartIds)
   | sell(CartId)
   | deliver(CartId, Caterer)
   | sweep
@@ -40,7 +40,7 @@ const commands: List<(Text, Text)> = [
   ("withdraw CART BOX", "stop selling it"),
   ("bid CART COINS", "make a sealed bid: the highest wins, and pays the next highest"),
   ("retract CART", "take your bid back"),
-  ("combine CART CART", "tip two of your carts together, for good"),
+  ("combine CART CART...", "tip 2 to 16 of your carts together, for good"),
   ("sell CART", "sell your cart to the grocer, at {terms.grocer_price} coins an egg"),
   ("deliver CART CATERER", "sell it to a caterer, who pays extra if no egg is left over"),
   ("me", "see what you have"),
@@ -87,7 +87,7 @@ fn parse_words(words: [Str]) -> Request? {
     ["withdraw", cart, box] => :command(:withdraw(try number(cart), try box_size(box)))
     ["bid", cart, coins] => :command(:bid(try number(cart), try price(coins)))
     ["retract", cart] => :command(:retract(try number(cart)))
-    ["combine", first, second] => :command(:combine(try number(first), try number(second)))
+    ["combine", ..] => :command(:combine(try cart_ids(words[1..])))
     ["sell", cart] => :command(:sell(try number(cart)))
     ["deliver", cart, caterer] =>
       :command(:deliver(try number(cart), Caterer.from_name(caterer) else fail Refusal.no_order))

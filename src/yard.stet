@@ -1,9 +1,10 @@
 // What a trader can do with the carts that they've won.
 import ./cart { Cart }
 import ./caterers { Caterer }
+import ./loads
 import ./refusal { Refusal }
 import ./state { Owner, State }
-import ./terms { CartId, coins_text, eggs_text, Name }
+import ./terms { CartId, CartIds, coins_text, eggs_text, Name }
 import ./traders
 import ./views
 
@@ -15,16 +16,21 @@ fn take_own_cart(edit state: State, name: Name, id: CartId) -> Cart {
   state.remove_cart(id)
 }
 
-pub fn combine(edit state: State, name: Name, first_id: CartId, second_id: CartId) -> Text {
-  if first_id == second_id { fail Refusal.same_cart }
-  first = take_own_cart(edit state, name, first_id)
-  second = take_own_cart(edit state, name, second_id)
-  id = state.new_cart_id()
-  both = cart.combine(id, first, second) else fail Refusal.load_too_large
-  state.carts.insert(id, both)
-  state.owners.insert(id, Owner { name })
-  state.news.announce("{name} tips carts {first_id} and {second_id} together, as cart {id}.")
-  "{views.possible_totals(both, name)}OK They're now cart {id}."
+// Tips the carts together two at a time, from the left. Each step uses up a number, but only the
+// last one's cart is saved.
+pub fn combine(edit state: State, name: Name, ids: CartIds) -> Text {
+  loads.refuse_repeats(ids)
+  var load = take_own_cart(edit state, name, ids[0])
+  for next_id in ids[1..] {
+    next = take_own_cart(edit state, name, next_id)
+    id = state.new_cart_id()
+    state.news.announce("{name} tips carts {load.id} and {next_id} together, as cart {id}.")
+    load = cart.combine(id, load, next) else fail Refusal.load_too_large
+  }
+
+  state.carts.insert(load.id, load)
+  state.owners.insert(load.id, Owner { name })
+  "{views.possible_totals(load, name)}OK They're now cart {load.id}."
 }
 
 pub fn sell_to_grocer(edit state: State, name: Name, id: CartId) -> Text {

@@ -1,4 +1,6 @@
-import ./fixtures { new_game }
+import random
+import ./cart { FarmEggs }
+import ./fixtures { anns_game, listed_totals, new_game }
 
 test "combining carries every trader's own clues forward, and adds the eggs" {
   var game = new_game([(20, 39, 25), (20, 39, 31)])
@@ -52,6 +54,78 @@ test "a load can't be made of more than sixteen carts" {
 
   expect game.say("ann", "combine 17 32") == "NO One load can be made of at most 16 carts."
   expect game.say("ann", "sell 32").contains("80 eggs")
+}
+
+test "several carts are combined in one command, or none are" {
+  var game = anns_game()
+  heard = game.state.news.latest()
+  expect game.say("ann", "combine 1 2 6") == "NO That cart isn't yours."
+  expect game.say("ann", "combine 1 2 1") == "NO Cart 1 is named twice."
+  expect game.say("ann", "combine 1") == "NO Write it as `combine CART CART...`."
+
+  // A step's own number can't be named, since that cart doesn't exist yet.
+  for ids in ["1 2 11", "1 2 3 11", "1 2 3 12"] {
+    expect game.say("ann", "combine {ids}") == "NO There's no such cart. It may have left."
+  }
+
+  expect game.say("ann", "combine 1 2 3") == """
+      12 possible totals: 227 239 251 263 275 287 299 311 323 335 347 359
+    OK They're now cart 12.
+    """
+  expect game.state.news.since(heard, "bob") == """
+    * ann tips carts 1 and 2 together, as cart 11.
+    * ann tips carts 11 and 3 together, as cart 12.
+
+    """
+  expect game.state.carts_of("ann") == [12]
+}
+
+test "one command combines sixteen farm carts, and no more" {
+  var game = new_game(List.filled(18, (40, 40, 40)))
+  game.win_all("cy")
+  game.play("cy", "combine 17 18")
+
+  fourteen = "1 2 3 4 5 6 7 8 9 10 11 12 13 14"
+  for rest in ["15 19", "15 16 19"] {
+    expect game.say("cy", "combine {fourteen} {rest}")
+      == "NO One load can be made of at most 16 carts."
+  }
+
+  expect game.say("cy", "combine {fourteen} 15 16").ends_with("640\nOK They're now cart 34.")
+}
+
+test "combining several is combining two at a time, and gives the page that was tried" (seed: u32) {
+  var rng = random.new(seed)
+  var game = new_game(List.filled_by(8, _ => (10, 29, FarmEggs(10 + rng.below(20)))))
+  names: List<Name> = ["ann", "bob", "cy"]
+  for _ in 0..20 {
+    _ = game.say(names[rng.below(3)], "pack {1 + rng.below(8)} {2 + rng.below(11)}")
+  }
+
+  game.win_all("ann")
+  for line in ["combine 7 8", "pack 9 7", "offer 9 7 5"] { game.play("ann", line) }
+
+  var ids: List<Int> = [1, 2, 3, 4, 5, 6, 9]
+  rng.shuffle(edit ids)
+  ids.truncate(2 + rng.below(6))
+  tried = names.map(name => game.say(name, "notebook {terms.ids_text(ids)}"))
+
+  var by_twos = copy game, load = ids[0], reply = ""
+  for next in ids[1..] {
+    reply = by_twos.say("ann", "combine {load} {next}")
+    load = by_twos.state.last_cart_id
+  }
+
+  expect game.say("ann", "combine {terms.ids_text(ids)}") == reply
+  expect listed_totals(reply) == listed_totals(tried[0])
+  expect game.state.news.since(0, "ann") == by_twos.state.news.since(0, "ann")
+  for at, name in names {
+    for look in ["me", "clues 9", "notebook", "notebook {load}"] {
+      expect game.say(name, look) == by_twos.say(name, look)
+    }
+
+    expect game.say(name, "notebook {load}").lines()[1..] == tried[at].lines()[1..]
+  }
 }
 
 test "a caterer pays extra for full trays, and keeps the order open until then" {
