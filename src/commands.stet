@@ -4,6 +4,7 @@ import ./bidding
 import ./clues
 import ./ledger
 import ./loads
+import ./plan
 import ./protocol { Command, Query }
 import ./state { State }
 import ./terms { CartId, Name }
@@ -40,6 +41,7 @@ pub fn look(state: State, now: Moment, name: Name, query: Query) -> Text {
     :notebook => views.whole_notebook(state, now, name)
     :notebook_page(id) => views.notebook_page(state, now, name, id)
     :tried_load(ids) => views.tried_page(state, now, name, ids)
+    :plan => views.plan_table(plan.rows(state, now, name))
     :clues(id) => views.clues_on_offer(state, name, id)
   }
 }

@@ -9,6 +9,7 @@ pub type Query =
   | notebook
   | notebook_page(CartId)
   | tried_load(CartIds)
+  | plan
   | clues(CartId?)
   | orders
   | me
@@ -34,6 +35,7 @@ const commands: List<(Text, Text)> = [
   ("orders", "see what the caterers want"),
   ("pack CART BOX", "learn what boxes of 2 to 12 leave over, for twice the size in coins"),
   ("notebook [CART...]", "see your clues and the possible totals, or try 2 to 16 carts together"),
+  ("plan", "see the best loads that are sure to fill each caterer's trays"),
   ("clues [CART]", "see the certified clues on offer"),
   ("buy CART BOX COINS", "buy a clue from its cheapest seller, for at most that much"),
   ("offer CART BOX COINS", "sell copies of a clue that you hold"),
@@ -78,6 +80,7 @@ fn parse_words(words: [Str]) -> Request? {
     ["notebook"] => :query(:notebook)
     ["notebook", cart] => :query(:notebook_page(try number(cart)))
     ["notebook", ..] => :query(:tried_load(try cart_ids(words[1..])))
+    ["plan"] => :query(:plan)
     ["clues"] => :query(:clues(none))
     ["clues", cart] => :query(:clues(try number(cart)))
     ["buy", cart, box, coins] =>

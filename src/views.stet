@@ -5,6 +5,7 @@ import ./cart { Cart, Clue }
 import ./caterers
 import ./loads
 import ./notebook
+import ./plan
 import ./refusal { Refusal }
 import ./state { Order, State }
 import ./terms { CartId, CartIds, coins_text, ids_text, Name }
@@ -110,6 +111,20 @@ fn best_offers(state: State, name: Name, ids: [CartId]) -> Text {
   }
 
   if rows.size == 1 { return "OK No clues are on offer." }
+  "{unicode.format_table(rows, [])}OK"
+}
+
+pub fn plan_table(planned: [plan.Row]) -> Text {
+  if planned.is_empty() {
+    return "OK No sure load would gain anything. More clues may show one."
+  }
+
+  var rows: List<List<Text>> = [["CATERER", "WHEN", "EGGS", "RESERVES", "GAIN", "CARTS"]]
+  for row in planned {
+    plan.Load { carts, eggs, reserves, gain } = row.load
+    rows.push([row.caterer.name, row.when.name, "{eggs}", "{reserves}", "{gain}", ids_text(carts)])
+  }
+
   "{unicode.format_table(rows, [])}OK"
 }
 
