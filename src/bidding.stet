@@ -8,6 +8,10 @@ import ./traders
 
 const max_owned_carts = 50
 
+pub fn has_full_yard(state: State, name: Name) -> Bool {
+  state.carts_of(name).size >= max_owned_carts
+}
+
 // The clock decides, so a bid is late even if the cart hasn't been sent off yet.
 fn open_auction(state: State, now: Moment, id: CartId) -> Auction {
   auction = state.auctions.get(id) else fail Refusal.not_on_sale
@@ -17,7 +21,7 @@ fn open_auction(state: State, now: Moment, id: CartId) -> Auction {
 
 pub fn bid(edit state: State, now: Moment, name: Name, id: CartId, coins: Price) -> Text {
   var auction = open_auction(state, now, id)
-  if state.carts_of(name).size >= max_owned_carts { fail Refusal.yard_full }
+  if has_full_yard(state, name) { fail Refusal.yard_full }
   traders.credit(edit state, name, auction.place(Bid { bidder: name, coins }))
   traders.debit(edit state, name, coins)
   state.auctions.put(id, auction)

@@ -1,12 +1,20 @@
 // Chooses the carts that make the best load for one size of tray. A yard has far too many sets of
 // carts to try, so this is dynamic programming, over the eggs left over and the room in the load.
 import ./cart { Eggs, max_farm_carts }
-import ./terms { CartId }
+import ./terms { CartId, Coins }
 
 pub type FarmCarts = Int where 1 <= it <= max_farm_carts
 
 // A cart whose possible totals all leave the same number over. `eggs` is the least of them.
-pub data Part { id: CartId, farm_carts: FarmCarts, eggs: Eggs, gain: Int }
+pub data Part {
+  id: CartId,
+  farm_carts: FarmCarts,
+  eggs: Eggs,
+  gain: Int,
+  // These are 0 for a cart that the trader owns.
+  reserve: Coins,
+  own_bid: Coins,
+}
 
 // Of two loads, the one whose parts are rated higher gains more, or gains the same with fewer
 // carts. That's because a coin counts for more than all the carts in a load.

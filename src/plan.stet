@@ -2,49 +2,110 @@
 //
 // A load's totals are the sums of its carts' totals. So it's sure just when each cart's totals all
 // leave the same number over, and the least totals together leave none.
-import ./cart { Cart, Eggs }
+import ./auction { Auction }
+import ./bidding
+import ./cart { Eggs }
 import ./caterers { Caterer }
 import ./knapsack { FarmCarts, Knapsack, Part }
 import ./notebook
 import ./state { Order, State }
-import ./terms { CartId, grocer_price, Name }
+import ./terms { CartId, Coins, grocer_price, Name, Price }
+import ./traders
 
-pub type When = now
+pub type When = now | later
 
 pub data Load { carts: List<CartId>, eggs: Int, reserves: Int, gain: Int }
 pub data Row { caterer: Caterer, when: When, load: Load }
 
-// All that a plan may know about a cart.
-data Entry { id: CartId, farm_carts: FarmCarts, totals: List<Int> }
+// All that a plan may know about a cart. One that the trader owns has no `sale`.
+data Entry { id: CartId, farm_carts: FarmCarts, totals: List<Int>, sale: Sale? }
+data Sale { closes: Moment, reserve: Price, own_bid: Coins }
+
+// All that a plan may know about the market. `on_sale` has just the carts that the trader may bid
+// on.
+data Survey { own: List<Entry>, on_sale: List<Entry>, purse: Coins }
 
 pub fn rows(state: State, now: Moment, name: Name) -> List<Row> {
-  entries = state.carts_of(name).map(id => entry(state.cart(id), name, id))
-  state.open_orders(now).flat_map(order => rows_for(order, entries))
+  known = survey(state, now, name)
+  state.open_orders(now).flat_map(order => known.rows_for(order))
 }
 
-fn entry(cart: Cart, name: Name, id: CartId) -> Entry {
-  Entry { id, farm_carts: cart.farm_carts, totals: notebook.totals(cart, name) }
+fn survey(state: State, now: Moment, name: Name) -> Survey {
+  may_bid = not bidding.has_full_yard(state, name)
+  open = state.auctions.all().to_list().filter(((_, auction)) => may_bid and auction.is_open(now))
+  Survey {
+    own: state.carts_of(name).map(id => entry(state, name, id, none)),
+    on_sale: open.map(((id, auction)) => entry(state, name, id, sale(auction, name))),
+    purse: traders.purse(state, name),
+  }
 }
 
-fn rows_for(order: Order, entries: [Entry]) -> List<Row> {
+fn sale(auction: Auction, name: Name) -> Sale {
+  Sale { closes: auction.closes, reserve: auction.reserve, own_bid: auction.bid_of(name) else 0 }
+}
+
+fn entry(state: State, name: Name, id: CartId, sale: Sale?) -> Entry {
+  cart = state.cart(id)
+  Entry { id, farm_carts: cart.farm_carts, totals: notebook.totals(cart, name), sale }
+}
+
+fn Survey.rows_for(self, order: Order) -> List<Row> {
   caterer = order.caterer
-  own = Knapsack(caterer.tray, entries.filter_map(entry => entry.part_for(caterer)))
-  best_now = load_of(own.top_up(0, 0) else panic("no carts leave nothing over"))
-  if best_now.carts.is_empty() { [] } else { [Row { caterer, when: :now, load: best_now }] }
+  own = Knapsack(caterer.tray, @own.filter_map(entry => entry.part_for(order)))
+  on_sale = @on_sale.filter_map(entry => entry.part_for(order))
+
+  // If no load of the trader's own is sure, this one is empty, and gains 0.
+  now = best_with(own, []) else panic("no carts leave no eggs over")
+  var rows = List<Row>()
+  if not now.carts.is_empty() { rows.push(Row { caterer, when: :now, load: now }) }
+  if best_later(own, on_sale, @purse) is some(later) and later.gain > now.gain {
+    rows.push(Row { caterer, when: :later, load: later })
+  }
+
+  rows
 }
 
-// Returns none if the cart can't be in a sure load for this caterer.
-fn Entry.part_for(self, caterer: Caterer) -> Part? {
-  eggs = Eggs(@totals[0])
-  if @totals.any(total => total % caterer.tray != eggs % caterer.tray) { return none }
-  Part { id: @id, farm_carts: @farm_carts, eggs, gain: (caterer.price - grocer_price) * eggs }
+// Returns none if the cart can't be in a sure load for this order.
+fn Entry.part_for(self, order: Order) -> Part? {
+  (tray, eggs) = (order.caterer.tray, Eggs(@totals[0]))
+  if @totals.any(total => total % tray != eggs % tray) { return none }
+  if @sale is some(sale) and sale.closes >= order.closes { return none }
+  cost = @sale?.reserve else (grocer_price * eggs)
+  Part {
+    id: @id,
+    farm_carts: @farm_carts,
+    eggs,
+    gain: order.caterer.price * eggs - cost,
+    reserve: @sale?.reserve else 0,
+    own_bid: @sale?.own_bid else 0,
+  }
 }
 
-fn load_of(parts: [Part]) -> Load {
+// Only five carts are on sale, so every choice of them is tried.
+fn best_later(own: Knapsack, on_sale: [Part], purse: Coins) -> Load? {
+  choices = subsets(on_sale).filter(bought => not bought.is_empty() and can_afford(bought, purse))
+  loads = choices.filter_map(bought => best_with(own, bought))
+  loads.min_by(load => (-load.gain, load.reserves, load.carts.size, load.carts[..]))
+}
+
+fn subsets(parts: [Part]) -> List<List<Part>> {
+  last = parts.last() else return [[]]
+  without_last = subsets(parts[..parts.size - 1])
+  without_last + without_last.map(subset => subset + [last])
+}
+
+fn can_afford(bought: [Part], purse: Coins) -> Bool {
+  bought.sum(part => part.reserve) <= purse + bought.sum(part => part.own_bid)
+}
+
+// Returns the best sure load whose carts on sale are just these.
+fn best_with(own: Knapsack, bought: [Part]) -> Load? {
+  added = try own.top_up(bought.sum(part => part.eggs), bought.sum(part => part.farm_carts))
+  parts = added + bought
   Load {
     carts: parts.map(part => part.id).sorted(),
     eggs: parts.sum(part => part.eggs),
-    reserves: 0,
+    reserves: parts.sum(part => part.reserve),
     gain: parts.sum(part => part.gain),
   }
 }

@@ -41,7 +41,9 @@ fn Markets.play(edit self, name: Name, line: Str) {
 }
 
 fn every_line(box: Int) -> List<Text> {
-  var lines: List<Text> = ["help", "market", "orders", "notebook", "clues", "me", "top", "sweep"]
+  var lines: List<Text> = [
+    "help", "market", "orders", "notebook", "clues", "me", "top", "sweep", "plan",
+  ]
   for id in 1..=7 {
     for verb in ["notebook", "clues", "retract", "sell"] { lines.push("{verb} {id}") }
     for caterer in ["school", "bakery"] { lines.push("deliver {id} {caterer}") }
