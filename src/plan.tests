@@ -1,5 +1,6 @@
+import random
 import ./cart { FarmEggs }
-import ./fixtures { anns_game, Game, new_game }
+import ./fixtures { anns_game, Game, listed_totals, new_game }
 
 const no_plan = "OK No sure load would gain anything. More clues may show one."
 
@@ -113,4 +114,177 @@ test "a trader who owns too many carts to bid gets no later row" {
 
   game.play("ann", "sell 1")
   expect game.plan("ann") == ["bakery later 6 24 6 51"]
+}
+
+// ## A plain model, which adds up every total of every set of carts
+
+// A cart as Ann sees it. One of her own has no `leaves`.
+data Seen { id: Int, farm_carts: Int, totals: List<Int>, reserve: Int, bid: Int, leaves: Moment? }
+data Trial { carts: List<Seen>, totals: List<Int> }
+data Candidate { gain: Int, reserves: Int, ids: List<Int>, eggs: Int }
+
+fn Game.seen_carts(edit self) -> List<Seen> {
+  (@state.carts_of("ann") + @state.auctions.all().keys()).sorted().map(id => {
+    auction = @state.auctions.get(id)
+    Seen {
+      id,
+      farm_carts: @state.cart(id).farm_carts,
+      totals: listed_totals(@say("ann", "notebook {id}")),
+      reserve: auction?.reserve else 0,
+      bid: auction?.bid_of("ann") else 0,
+      leaves: auction?.closes,
+    }
+  })
+}
+
+fn every_trial(carts: [Seen]) -> List<Trial> {
+  var trials: List<Trial> = [Trial { carts: [], totals: [0] }]
+  for cart in carts {
+    trials += trials.map(trial => {
+      sums = trial.totals.flat_map(total => cart.totals.map(eggs => total + eggs))
+      Trial { carts: trial.carts + [cart], totals: Set.of(sums).keys().sorted() }
+    })
+  }
+
+  trials.filter(trial => 1 <= trial.carts.sum(cart => cart.farm_carts) <= 16)
+}
+
+// Returns the loads that are allowed in one row, best first.
+fn candidates(trials: [Trial], order: Order, purse: Int, is_later: Bool) -> List<Candidate> {
+  var found = List<Candidate>()
+  for trial in trials {
+    if trial.totals.any(total => total % order.caterer.tray != 0) { continue }
+    if trial.carts.any(cart => cart.leaves is not none) != is_later { continue }
+    if trial.carts.any(cart => cart.leaves is some(end) and end >= order.closes) { continue }
+    reserves = trial.carts.sum(cart => cart.reserve)
+    if reserves > purse + trial.carts.sum(cart => cart.bid) { continue }
+    own_eggs = trial.carts.filter(cart => cart.leaves is none).sum(cart => cart.totals[0])
+    eggs = trial.totals[0]
+    gain = order.caterer.price * eggs - reserves - 4 * own_eggs
+    found.push(Candidate { gain, reserves, ids: trial.carts.map(cart => cart.id), eggs })
+  }
+
+  found.sorted_by(each => (-each.gain, each.reserves, each.ids.size, each.ids[..]))
+}
+
+// Also counts what settled each row.
+fn Game.model_plan(edit self, edit reached: Map<Text, Int>) -> List<Text> {
+  trials = every_trial(@seen_carts())
+  var lines = List<Text>()
+  for order in @state.open_orders(@now) {
+    var to_beat = 0
+    for when in ["now", "later"] {
+      found = candidates(trials, order, @purse("ann"), when == "later")
+      best = found.first() else continue
+      if best.gain == to_beat { reached.increment("later gains no more") }
+      if best.gain <= to_beat { continue }
+      to_beat = best.gain
+      ids = best.ids.map(id => "{id}").join(" ")
+      lines.push("{order.caterer.name} {when} {best.eggs} {best.reserves} {best.gain} {ids}")
+      if found.get(1) is some(next) and next.gain == best.gain {
+        by_size = if next.ids.size != best.ids.size { "size" } else { "number" }
+        reached.increment(
+          "{when} by {if next.reserves != best.reserves { "reserves" } else { by_size }}"
+        )
+      }
+    }
+  }
+
+  lines
+}
+
+// The counts are few and small, so loads often tie.
+fn Game.roll_in_any(edit self, edit rng: random.Rng) {
+  fewest = 1 + rng.below(6)
+  spread = if rng.chance(0.6) { 0 } else { rng.below(14) }
+  @roll_in(FarmEggs(fewest), FarmEggs(fewest + spread), FarmEggs(fewest + rng.below(spread + 1)))
+  for _ in 0..rng.below(4) {
+    _ = @say("ann", "pack {@state.last_cart_id} {2 + rng.below(11)}")
+  }
+}
+
+fn random_market(edit rng: random.Rng) -> Game {
+  var game = new_game([])
+  for _ in 0..rng.below(7) {
+    size = if rng.chance(0.6) { 1 } else { 2 + rng.below(7) }
+    for _ in 0..size { game.roll_in_any(edit rng) }
+
+    parts = game.state.auctions.all().keys()
+    game.win_all("ann")
+    if size > 1 { game.play("ann", "combine {terms.ids_text(parts)}") }
+  }
+
+  for _ in 0..rng.below(6) {
+    game.roll_in_any(edit rng)
+    _ = game.say("ann", "bid {game.state.last_cart_id} {rng.below(40)}")
+    game.now += 5s
+  }
+
+  // This gives one of her own carts a higher number than those on sale.
+  if rng.chance(0.3) and game.state.carts_of("ann") is [first, second, ..] {
+    _ = game.say("ann", "combine {first} {second}")
+  }
+
+  for caterer in Caterer.all {
+    closes = game.now + 5s * rng.below(24)
+    if rng.chance(0.6) {
+      game.state.orders.put(caterer.name, Order { caterer, closes })
+    }
+  }
+
+  game.set_purse("ann", Coins(rng.below(80)))
+  game
+}
+
+test "the plan agrees with a plain model" {
+  var reached = Map<Text, Int>()
+  for seed in 0..400 {
+    var rng = random.new(seed)
+    var game = random_market(edit rng)
+    expect game.plan("ann") == game.model_plan(edit reached)
+  }
+
+  for tie in [
+    "now by size", "now by number", "later by reserves", "later by size", "later by number",
+  ] {
+    expect (reached.get(tie) else 0) >= 5
+  }
+
+  expect (reached.get("later gains no more") else 0) >= 5
+}
+
+test "a trader who follows any row fills the trays, and gains at least what it showed" (seed: u32) {
+  var rng = random.new(seed)
+  market = random_market(edit rng)
+  for row in rows(market.state, market.now, "ann") {
+    var game = copy market
+    (own, on_sale) = (game.state.carts_of("ann"), game.state.auctions.all().to_list())
+    grocers_pay =
+      row.load.carts.filter(id => own.has(id)).sum(id => 4 * game.state.cart(id).uncover())
+    before = game.purse("ann") + game.state.held_for_bids("ann")
+
+    // Lowering her own bids comes first, since that frees coins.
+    for (id, auction) in on_sale.sorted_by(((_, auction)) => auction.bid_of("ann") is none) {
+      if not row.load.carts.has(id) { continue }
+      game.play("ann", "bid {id} {auction.reserve}")
+    }
+
+    for (id, auction) in on_sale {
+      if row.load.carts.has(id) {
+        _ = game.wait(auction.closes - game.now)
+      } else {
+        _ = game.say("ann", "retract {id}")
+      }
+    }
+
+    var load = row.load.carts[0]
+    if row.load.carts.size > 1 {
+      game.play("ann", "combine {terms.ids_text(row.load.carts)}")
+      load = game.state.last_cart_id
+    }
+
+    expect listed_totals(game.say("ann", "notebook {load}"))[0] == row.load.eggs
+    expect game.say("ann", "deliver {load} {row.caterer.name}").ends_with("Every tray is full!")
+    expect game.purse("ann") - before - grocers_pay >= row.load.gain
+  }
 }
