@@ -128,6 +128,15 @@ def largest_load():
             [count] = ann.totals(part)
             eggs += count
 
+        # Any trader may try the load, and one with no clues has the most totals to add up.
+        tried = " ".join(parts)
+        assert ann.totals(tried) == [eggs]
+        outsider = Trader("join outsider")
+        solved, unsolved = (trader.least_time(f"notebook {tried}") for trader in (ann, outsider))
+        print(f"a trial took {solved * 1e3:.2f} ms with clues, and {unsolved * 1e3:.2f} without")
+        assert unsolved < 10 * solved
+        tried_blind = outsider.totals(tried)
+
         load = parts[0]
         for part in parts[1:]:
             load = re.search(r"cart (\d+)", ann.ask(f"combine {load} {part}")[-1])[1]
@@ -145,11 +154,12 @@ def largest_load():
         blind = stranger.totals(load)
         heading = stranger.ask(f"notebook {load}")[0]
         fewest, most = map(int, re.search(r"(\d+) to (\d+) eggs", heading).groups())
-        assert blind == list(range(fewest, most + 1))
+        assert blind == tried_blind == list(range(fewest, most + 1))
         assert f"counts {eggs:,} eggs" in ann.ask(f"sell {load}")[-1]
     finally:
         crash(server)
 
 
-crowd(int(os.environ.get("CROWD", 300)))
-largest_load()
+if __name__ == "__main__":
+    crowd(int(os.environ.get("CROWD", 300)))
+    largest_load()
