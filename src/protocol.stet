@@ -62,7 +62,13 @@ pub fn help() -> Text {
     """
   for (form, purpose) in commands { text.add("{form.pad_end(22)}{purpose}\n") }
 
-  "{text}OK"
+  """
+    {text}
+    A plan's `now` loads are of your own carts, and its `later` ones need some that are on
+    sale. EGGS is the least that a load could hold. GAIN is the caterer's pay for that, less
+    the RESERVES, and less the grocer's pay for the least that your own carts could hold.
+    OK
+    """
 }
 
 pub fn parse(line: Str) -> Request {
@@ -116,6 +122,7 @@ fn box_size(word: Str) -> BoxSize? { BoxSize.of(try number(word)) else fail Refu
 
 fn price(word: Str) -> Price? { Price.of(try number(word)) else fail Refusal.no_such_price }
 
+expect ["notebook [CART...]", "\nplan ", "combine CART CART..."].all(form => help().contains(form))
 expect parse("dance") fails Refusal.unknown_command
 expect parse("market now") fails Refusal.usage("market")
 expect parse("bid 1 1000001") fails Refusal.no_such_price
