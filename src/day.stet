@@ -1,4 +1,6 @@
 // What happens in the market as time passes.
+part day_lemmas
+
 import ./auction { Auction }
 import ./bidding
 import ./cart { Cart, FarmEggs }
@@ -47,10 +49,12 @@ pub fn advance(edit state: State, now: Moment, pace: Duration) {
         + ledger.refunds_due((old state).auctions.entries(), now, name)
   }
 
+  // **Deadlines.** A running auction's end stays put, unless its place in the line doesn't allow
+  // it.
   claim every id: CartId {
     if (old state).carts.row(id) is not none and (old state).is_valid() {
       if (old state).auctions.row(id) is some(auction) and now < auction.closes {
-        ledger.is_at_most_hastened(old state, state, id, now + pace)
+        ledger.has_kept_place(old state, state, now, pace, id)
       } else {
         ledger.has_kept_time(old state, state, now, id)
       }
@@ -65,6 +69,7 @@ pub fn advance(edit state: State, now: Moment, pace: Duration) {
   claim never uses news.News.add except [bidding.settle, roll_in, place_order, close_orders]
 
   close_auctions(edit state, now)
+  proof settling_keeps_places(old state, state, now)
   hasten_auctions(edit state, now, pace)
   fill_market(edit state, now, pace)
 
@@ -148,9 +153,17 @@ pub fn close_auctions(edit state: State, now: Moment) {
 // A deadline that was set by a fast clock or a slower pace would hold up the market until it came.
 fn hasten_auctions(edit state: State, now: Moment, pace: Duration) {
   require pace > 0s
-  claim every id: CartId { ledger.is_at_most_hastened(old state, state, id, now + pace) }
+  proved require every (_, auction) in state.auctions.entries() { now < auction.closes }
+  claim every id: CartId { ledger.has_kept_place(old state, state, now, pace, id) }
 
-  for ahead, id in state.auctions.all().keys() {
+  line = state.auctions.all().keys()
+  for ahead, id in line {
+    invariant every i in 0..ahead { ledger.has_kept_place(old state, state, now, pace, line[i]) }
+    invariant every other: CartId {
+      (any i in 0..ahead { line[i] == other }) or ledger.is_untouched(old state, state, other)
+    }
+
+    proof place_is_position(old state, now, ahead)
     _ = state.auctions.update(id, auction => auction.close_by(latest_close(now, pace, ahead)))
   }
 }

@@ -43,3 +43,17 @@ test "while the clock and the pace are steady, no deadline moves" (gaps: List<u1
     for order in before.open_orders(now) { expect state.orders.get(order.caterer.name) == order }
   }
 }
+
+fn seconds_left(state: State, now: Moment) -> List<Int> {
+  state.auctions.all().values().map(auction => (auction.closes - now).seconds())
+}
+
+test "a cart's place in the line counts only the carts that are still on sale" {
+  var state = State.new()
+  advance(edit state, Moment.epoch(), 45s)
+
+  // Two carts have left, and the others leave in 35, 80 and 125 seconds.
+  now = Moment.epoch() + 100s
+  advance(edit state, now, 40s)
+  expect seconds_left(state, now) == [35, 80, 120, 160, 200]
+}

@@ -133,15 +133,26 @@ pub spec fn is_untouched(before: State, after: State, id: CartId) -> Bool {
     and identical(after.owners.row(id), before.owners.row(id))
 }
 
-// True if nothing has happened to the cart, except that its auction may end sooner. That's never
-// brought forward to before `soonest`, so bidders have time to see it.
-pub spec fn is_at_most_hastened(before: State, after: State, id: CartId, soonest: Moment) -> Bool {
+// The next cart to leave has place 1. A cart whose time is up is out of the line.
+pub spec fn place_in_line(state: State, now: Moment, id: CartId) -> Int {
+  1 + state.auctions.entries().count(((other, auction)) => other < id and now < auction.closes)
+}
+
+// True if nothing has happened to the cart, except that its auction's end has moved to one pace
+// away for each place in the line, if it was further off than that.
+pub spec fn has_kept_place(
+  before: State,
+  after: State,
+  now: Moment,
+  pace: Duration,
+  id: CartId,
+) -> Bool {
   identical(after.carts.row(id), before.carts.row(id))
     and identical(after.owners.row(id), before.owners.row(id))
     and match (before.auctions.row(id), after.auctions.row(id)) {
       (some(was), some(auction)) => auction.bids == was.bids
         and auction.reserve == was.reserve
-        and min(was.closes, soonest) <= auction.closes <= was.closes
+        and auction.closes == min(was.closes, now + pace * place_in_line(before, now, id))
       (none, none) => true
       else => false
     }

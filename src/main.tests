@@ -422,6 +422,16 @@ fn seconds_in(cell: Str) -> Int {
   60 * minutes + seconds
 }
 
+test "a restart moves only the ends that are further off than their places allow" {
+  pace = each(45, 60, 10)
+  with_server(() => {
+    start(["--listen", "127.0.0.1:8090", "--pace", "{pace}"])
+    _ = join("ann")
+    expected = if pace == 10 { [10, 20, 30, 40, 50] } else { [45, 90, 135, 180, 225] }
+    expect rows("ann", "market").map(row => seconds_in(row[2])) == expected
+  })
+}
+
 test "whatever the clock and the pace have been, carts and caterers come at today's pace" (
   seed: u32,
 ) {
