@@ -8,8 +8,15 @@ import ./traders
 
 const max_owned_carts = 50
 
-pub fn has_full_yard(state: State, name: Name) -> Bool {
-  state.carts_of(name).size >= max_owned_carts
+fn has_full_yard(state: State, name: Name) -> Bool { state.carts_of(name).size >= max_owned_carts }
+
+// Returns the carts that this trader may bid on.
+pub fn open_to(state: State, now: Moment, name: Name) -> List<CartId> {
+  claim result.strictly_sorted((a, b) => a < b)
+  claim every id: CartId { result.has(id) == ledger.may_bid(state, now, name, id) }
+
+  if has_full_yard(state, name) { return [] }
+  state.auctions.all().keys().filter(id => state.auctions.get(id)?.is_open(now) == true)
 }
 
 // The clock decides, so a bid is late even if the cart hasn't been sent off yet.

@@ -28,6 +28,17 @@ pub fn look(state: State, now: Moment, name: Name, query: Query) -> Text {
     }
   }
 
+  // **Tried loads.** The totals shown are this trader's, for the load that `combine` would make.
+  claim if query is :tried_load(ids) {
+    if ids.all_distinct(id => id)
+        and (every id in ids { state.carts.row(id) is not none })
+        and loads.farm_carts(state, ids) <= 16 {
+      succeeds and result.contains(views.possible_totals(loads.combined(state, ids), name))
+    } else {
+      fails
+    }
+  }
+
   claim if query is :market {
     succeeds and result.starts_with(unicode.format_table(views.market_rows(state, now, name), []))
   }
@@ -137,13 +148,16 @@ pub fn run(edit state: State, now: Moment, name: Name, command: Command) -> Text
     }
   }
 
-  // **Shown loads.** The new cart is made of the ones that were named, and the reply begins with
-  // its owner's totals for it.
+  // **Shown loads.** The new cart is made of the ones that were named, and is the very load
+  // that the notebook would have tried. The reply begins with its owner's totals for it.
   claim if succeeds and command is :combine(ids) {
     state.carts.row(state.last_cart_id) is some(load)
       and state.last_cart_id == (old state).last_cart_id + ids.size - 1
       and load.id == state.last_cart_id
+      and ids.all_distinct(id => id)
       and loads.is_load_of(old state, load, ids)
+      and loads.combined(old state, ids) returns tried
+      and identical(load, tried)
       and result.starts_with(views.possible_totals(load, name))
       and result.ends_with("cart {state.last_cart_id}.")
   }

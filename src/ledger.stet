@@ -25,6 +25,12 @@ pub spec fn eggs_in(state: State, id: CartId) -> Int {
   if state.carts.row(id) is some(cart) { cart.count() } else { 0 }
 }
 
+pub spec fn may_bid(state: State, now: Moment, name: Name, id: CartId) -> Bool {
+  state.auctions.row(id) is some(auction)
+    and now < auction.closes
+    and state.owners.rows_with(it => it.name, name).size() < 50
+}
+
 // False for a command that has to be refused, although the sender could pay for it.
 pub spec fn is_fair(state: State, now: Moment, sender: Name, command: Command) -> Bool {
   match command {

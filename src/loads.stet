@@ -4,12 +4,11 @@ import ./refusal { Refusal }
 import ./state { State }
 import ./terms { CartId, CartIds, Name }
 
-// No saved cart has this number.
-const unnumbered = 0
-
 // True if the load is these saved carts, tipped together from the left, and nobody has had it
 // packed along the way.
 pub spec fn is_load_of(state: State, load: Cart, ids: [CartId]) -> Bool {
+  claim if result { load.farm_carts == farm_carts(state, ids) }
+
   if ids.size <= 1 {
     return ids.size == 1 and identical(state.carts.row(ids[0]), some(load))
   }
@@ -17,10 +16,18 @@ pub spec fn is_load_of(state: State, load: Cart, ids: [CartId]) -> Bool {
   load.origin is :combined(first, second)
     and is_load_of(state, first, ids[..ids.size - 1])
     and identical(state.carts.row(ids[ids.size - 1]), some(second))
+    and load.farm_carts == first.farm_carts + second.farm_carts
+    and load.id == state.last_cart_id + ids.size - 1
     and every name: Name { load.clues_of(name).is_empty() }
 }
 
+pub spec fn farm_carts(state: State, ids: [CartId]) -> Int {
+  ids.sum(id => state.carts.row(id)?.farm_carts else 0)
+}
+
 pub fn refuse_repeats(ids: CartIds) {
+  claim succeeds == ids.all_distinct(id => id)
+
   for at, id in ids {
     if ids[..at].has(id) {
       fail if ids.size == 2 { Refusal.same_cart } else { Refusal.repeated_cart(id) }
@@ -28,13 +35,24 @@ pub fn refuse_repeats(ids: CartIds) {
   }
 }
 
-// Returns the cart that these would make if they were combined, whoever owns them.
-pub fn tried(state: State, ids: CartIds) -> Cart {
-  refuse_repeats(ids)
-  var load = state.carts.get(ids[0]) else fail Refusal.no_such_cart
-  for id in ids[1..] {
-    next = state.carts.get(id) else fail Refusal.no_such_cart
-    load = cart.combine(unnumbered, load, next) else fail Refusal.load_too_large
+// Returns the cart that these would make if they were combined now, whoever owns them. Each step
+// takes the next number.
+pub fn combined(state: State, ids: CartIds) -> Cart {
+  claim if any id in ids { state.carts.row(id) is none } {
+    fails Refusal.no_such_cart
+  } else if farm_carts(state, ids) > 16 {
+    fails Refusal.load_too_large
+  } else {
+    succeeds and is_load_of(state, result, ids)
+  }
+
+  if not ids.all(id => state.carts.has(id)) { fail Refusal.no_such_cart }
+  var load = state.cart(ids[0])
+  for step in 1..ids.size {
+    invariant is_load_of(state, load, ids[..step])
+
+    load = cart.combine(state.last_cart_id + step, load, state.cart(ids[step]))
+      else fail Refusal.load_too_large
   }
 
   load

@@ -2,7 +2,6 @@
 //
 // A load's totals are the sums of its carts' totals. So it's sure just when each cart's totals all
 // leave the same number over, and the least totals together leave none.
-import ./auction { Auction }
 import ./bidding
 import ./cart { Eggs }
 import ./caterers { Caterer }
@@ -18,34 +17,32 @@ pub data Load { carts: List<CartId>, eggs: Int, reserves: Int, gain: Int }
 pub data Row { caterer: Caterer, when: When, load: Load }
 
 // All that a plan may know about a cart. One that the trader owns has no `sale`.
-data Entry { id: CartId, farm_carts: FarmCarts, totals: List<Int>, sale: Sale? }
-data Sale { closes: Moment, reserve: Price, own_bid: Coins }
+pub data Entry { id: CartId, farm_carts: FarmCarts, totals: List<Int>, sale: Sale? }
+pub data Sale { closes: Moment, reserve: Price, own_bid: Coins }
 
 // All that a plan may know about the market. `on_sale` has just the carts that the trader may bid
 // on.
-data Survey { own: List<Entry>, on_sale: List<Entry>, purse: Coins }
+pub data Survey { own: List<Entry>, on_sale: List<Entry>, purse: Coins }
 
 pub fn rows(state: State, now: Moment, name: Name) -> List<Row> {
   known = survey(state, now, name)
   state.open_orders(now).flat_map(order => known.rows_for(order))
 }
 
-fn survey(state: State, now: Moment, name: Name) -> Survey {
-  may_bid = not bidding.has_full_yard(state, name)
-  open = state.auctions.all().to_list().filter(((_, auction)) => may_bid and auction.is_open(now))
+pub fn survey(state: State, now: Moment, name: Name) -> Survey {
   Survey {
-    own: state.carts_of(name).map(id => entry(state, name, id, none)),
-    on_sale: open.map(((id, auction)) => entry(state, name, id, sale(auction, name))),
+    own: state.carts_of(name).map(id => entry(state, name, id)),
+    on_sale: bidding.open_to(state, now, name).map(id => entry(state, name, id)),
     purse: traders.purse(state, name),
   }
 }
 
-fn sale(auction: Auction, name: Name) -> Sale {
-  Sale { closes: auction.closes, reserve: auction.reserve, own_bid: auction.bid_of(name) else 0 }
-}
-
-fn entry(state: State, name: Name, id: CartId, sale: Sale?) -> Entry {
+pub fn entry(state: State, name: Name, id: CartId) -> Entry {
   cart = state.cart(id)
+  sale = state.auctions.get(id).map(auction => {
+    Sale { closes: auction.closes, reserve: auction.reserve, own_bid: auction.bid_of(name) else 0 }
+  })
+
   Entry { id, farm_carts: cart.farm_carts, totals: notebook.totals(cart, name), sale }
 }
 
@@ -89,9 +86,10 @@ fn best_later(own: Knapsack, on_sale: [Part], purse: Coins) -> Load? {
 }
 
 fn subsets(parts: [Part]) -> List<List<Part>> {
-  last = parts.last() else return [[]]
-  without_last = subsets(parts[..parts.size - 1])
-  without_last + without_last.map(subset => subset + [last])
+  var found: List<List<Part>> = [[]]
+  for part in parts { found += found.map(subset => subset + [part]) }
+
+  found
 }
 
 fn can_afford(bought: [Part], purse: Coins) -> Bool {

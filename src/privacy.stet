@@ -4,11 +4,14 @@
 part privacy_lemmas
 
 import ./auction { Auction }
+import ./bidding
 import ./cart { Cart, Clue }
 import ./commands
 import ./day
 import ./ledger { eggs_in }
+import ./loads
 import ./notebook
+import ./plan
 import ./protocol { Command, Query }
 import ./refusal { Refusal }
 import ./state { State }
@@ -82,6 +85,8 @@ pub proof fn looking_tells_nothing(a: State, b: State, now: Moment, name: Name, 
     :me => same_stakes(a, b, name)
     :notebook => same_notebook(a, b, now, name)
     :notebook_page(_) => same_pages(a, b, now, name)
+    :tried_load(ids) => same_tried_page(a, b, now, name, ids)
+    :plan => same_plan(a, b, now, name)
     :clues(_) => same_carts_of_interest(a, b, name)
     else => {}
   }

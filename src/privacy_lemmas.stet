@@ -137,10 +137,86 @@ proof fn same_purchase(a: State, b: State, now: Moment, name: Name, command: Com
   }
 }
 
+proof fn loads_alike(a: State, b: State, name: Name, ids: [CartId], in_a: Cart, in_b: Cart) {
+  require markets_alike(a, b, name), loads.is_load_of(a, in_a, ids), loads.is_load_of(b, in_b, ids)
+  claim carts_alike(in_a, in_b, name)
+
+  if ids.size > 1 and in_a.origin is :combined(a1, _) and in_b.origin is :combined(b1, _) {
+    loads_alike(a, b, name, ids[..ids.size - 1], a1, b1)
+  }
+}
+
+proof fn same_combined(a: State, b: State, name: Name, ids: CartIds) {
+  require markets_alike(a, b, name)
+  claim loads.farm_carts(a, ids) == loads.farm_carts(b, ids)
+  claim if loads.combined(a, ids) returns in_a and loads.combined(b, ids) returns in_b {
+    carts_alike(in_a, in_b, name)
+      and notebook.totals(in_a, name) == notebook.totals(in_b, name)
+      and views.clue_lines(in_a, name) == views.clue_lines(in_b, name)
+  }
+
+  if loads.combined(a, ids) returns in_a and loads.combined(b, ids) returns in_b {
+    loads_alike(a, b, name, ids, in_a, in_b)
+    same_totals(in_a, in_b, name)
+    same_clue_lines(in_a, in_b, name)
+  }
+}
+
+proof fn same_tried_page(a: State, b: State, now: Moment, name: Name, ids: CartIds) {
+  require markets_alike(a, b, name)
+  claim if answer(a, now, name, :tried_load(ids)) returns in_a
+      and answer(b, now, name, :tried_load(ids)) returns in_b {
+    in_a == in_b
+  }
+
+  same_combined(a, b, name, ids)
+}
+
 proof fn same_load(a: State, b: State, now: Moment, name: Name, ids: CartIds) {
   require markets_alike(a, b, name)
   claim if reply(a, now, name, :combine(ids)) returns in_a
       and reply(b, now, name, :combine(ids)) returns in_b {
     in_a == in_b
   }
+
+  same_combined(a, b, name, ids)
+}
+
+proof fn same_plan(a: State, b: State, now: Moment, name: Name) {
+  require markets_alike(a, b, name)
+  claim if plan.rows(a, now, name) returns x and plan.rows(b, now, name) returns y { x == y }
+
+  same_survey(a, b, now, name)
+}
+
+proof fn same_survey(a: State, b: State, now: Moment, name: Name) {
+  require markets_alike(a, b, name)
+  claim if plan.survey(a, now, name) returns x and plan.survey(b, now, name) returns y {
+    x.own == y.own and x.on_sale == y.on_sale and x.purse == y.purse
+  }
+
+  all_same_totals(a, b, name)
+  prove every id: CartId {
+    if plan.entry(a, name, id) returns x and plan.entry(b, name, id) returns y { x == y }
+  } by {
+    same_auction(a, b, name, id)
+  }
+
+  same_open_carts(a, b, now, name)
+}
+
+proof fn same_open_carts(a: State, b: State, now: Moment, name: Name) {
+  require markets_alike(a, b, name)
+  claim bidding.open_to(a, now, name) == bidding.open_to(b, now, name)
+
+  prove every id: CartId {
+    ledger.may_bid(a, now, name, id) == ledger.may_bid(b, now, name, id)
+  } by {
+    same_auction(a, b, name, id)
+  }
+
+  spec (x, y) = (bidding.open_to(a, now, name), bidding.open_to(b, now, name))
+  prove every id in x { y.has(id) }
+  prove every id in y { x.has(id) }
+  same_members_sorted(x, y, (first, second) => first < second)
 }

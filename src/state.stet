@@ -4,9 +4,10 @@ import server/store
 import ./auction { Auction }
 import ./cart { Cart }
 import ./caterers { Caterer }
+import ./loads
 import ./news { News }
 import ./stall { Stall }
-import ./terms { BoxSize, CartId, Coins, Name }
+import ./terms { BoxSize, CartId, CartIds, Coins, Name }
 
 pub const max_traders = 100_000
 
@@ -84,22 +85,22 @@ pub spec fn State.is_valid(self) -> Bool {
 pub proof fn new_state_is_valid() { claim State.new().is_valid() }
 
 // **Lasting carts.** A cart keeps its count and its clues, and a number never comes back. A new
-// load is made of two carts just as they were saved, and uses both of them up.
+// load is made of different carts just as they were saved, and uses all of them up.
 pub spec fn State.keeps_carts_of(self, before: State) -> Bool {
   @last_cart_id >= before.last_cart_id and every id: CartId {
     match (before.carts.row(id), @carts.row(id)) {
       (_, none) => true
       (some(was), some(cart)) => cart.continues(was)
       (none, some(cart)) => id > before.last_cart_id
-        and if cart.origin is :combined(first, second) {
-          first.id != second.id and @has_used_up(before, first) and @has_used_up(before, second)
-        }
+        and (cart.origin is :farm or any ids: CartIds { @has_made(before, cart, ids) })
     }
   }
 }
 
-spec fn State.has_used_up(self, before: State, part: Cart) -> Bool {
-  identical(before.carts.row(part.id), some(part)) and @carts.row(part.id) is none
+spec fn State.has_made(self, before: State, load: Cart, ids: [CartId]) -> Bool {
+  loads.is_load_of(before, load, ids)
+    and ids.all_distinct(id => id)
+    and every id in ids { @carts.row(id) is none }
 }
 
 // **Keys.** A trader is never removed, and nothing replaces their key.
@@ -121,6 +122,8 @@ pub fn State.new_cart_id(edit self) -> CartId {
   @last_cart_id += 1
   @last_cart_id
 }
+
+pub fn State.use_cart_ids(edit self, count: Size) { @last_cart_id += count }
 
 pub fn State.cart(self, id: CartId) -> Cart {
   @carts.get(id) else panic("a cart that's on sale or owned is in the table")

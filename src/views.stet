@@ -141,7 +141,8 @@ pub fn notebook_page(state: State, now: Moment, name: Name, id: CartId) -> Text 
 }
 
 pub fn tried_page(state: State, now: Moment, name: Name, ids: CartIds) -> Text {
-  load = loads.tried(state, ids)
+  loads.refuse_repeats(ids)
+  load = loads.combined(state, ids)
   heading = "Carts {ids_text(ids)} together, {load.fewest} to {load.most} eggs"
   "{heading}\n{page_body(state, now, name, load)}OK"
 }

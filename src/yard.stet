@@ -1,36 +1,63 @@
 // What a trader can do with the carts that they've won.
 import ./cart { Cart }
 import ./caterers { Caterer }
+import ./ledger
 import ./loads
+import ./news { News }
 import ./refusal { Refusal }
 import ./state { Owner, State }
-import ./terms { CartId, CartIds, coins_text, eggs_text, Name }
+import ./terms { BoxSize, CartId, CartIds, coins_text, eggs_text, Name }
 import ./traders
 import ./views
+
+fn owns(state: State, name: Name, id: CartId) -> Bool { state.owners.get(id)?.name == name }
+
+fn why_not_owned(state: State, id: CartId) -> Refusal {
+  if state.owners.has(id) or state.carts.has(id) { :not_yours } else { :no_such_cart }
+}
 
 fn take_own_cart(edit state: State, name: Name, id: CartId) -> Cart {
   claim succeeds == (old state.owners.row(id)?.name == name)
 
-  if not state.owners.has(id) and not state.carts.has(id) { fail Refusal.no_such_cart }
-  if state.owners.get(id)?.name != name { fail Refusal.not_yours }
+  if not owns(state, name, id) { fail why_not_owned(state, id) }
   state.remove_cart(id)
 }
 
-// Tips the carts together two at a time, from the left. Each step uses up a number, but only the
-// last one's cart is saved.
+// Tips the carts together two at a time, from the left. Each step uses up a number and is
+// announced, but only the last one's cart is saved.
 pub fn combine(edit state: State, name: Name, ids: CartIds) -> Text {
   loads.refuse_repeats(ids)
-  var load = take_own_cart(edit state, name, ids[0])
-  for next_id in ids[1..] {
-    next = take_own_cart(edit state, name, next_id)
-    id = state.new_cart_id()
-    state.news.announce("{name} tips carts {load.id} and {next_id} together, as cart {id}.")
-    load = cart.combine(id, load, next) else fail Refusal.load_too_large
-  }
-
+  if ids.first_where(id => not owns(state, name, id)) is some(id) { fail why_not_owned(state, id) }
+  load = loads.combined(state, ids)
+  announce_steps(edit state.news, name, ids, state.last_cart_id)
+  state.use_cart_ids(ids.size - 1)
+  remove_carts(edit state, ids)
   state.carts.insert(load.id, load)
   state.owners.insert(load.id, Owner { name })
   "{views.possible_totals(load, name)}OK They're now cart {load.id}."
+}
+
+fn announce_steps(edit news: News, name: Name, ids: CartIds, last_id: CartId) {
+  for step in 1..ids.size {
+    first = if step == 1 { ids[0] } else { last_id + step - 1 }
+    news.announce("{name} tips carts {first} and {ids[step]} together, as cart {last_id + step}.")
+  }
+}
+
+fn remove_carts(edit state: State, ids: [CartId]) {
+  claim every id: CartId {
+    if ids.has(id) {
+      state.carts.row(id) is none and state.owners.row(id) is none
+    } else {
+      ledger.is_untouched(old state, state, id)
+    }
+  }
+
+  claim every id: CartId, box: BoxSize {
+    ids.has(id) or identical(state.stalls.row((id, box)), (old state).stalls.row((id, box)))
+  }
+
+  for id in ids { _ = state.remove_cart(id) }
 }
 
 pub fn sell_to_grocer(edit state: State, name: Name, id: CartId) -> Text {
