@@ -39,6 +39,11 @@ pub fn look(state: State, now: Moment, name: Name, query: Query) -> Text {
     }
   }
 
+  // **Shown plans.** The table is of this trader's rows, which plan_claims.stet is about.
+  claim if query is :plan {
+    succeeds and result == views.plan_table(plan.rows(state, now, name))
+  }
+
   claim if query is :market {
     succeeds and result.starts_with(unicode.format_table(views.market_rows(state, now, name), []))
   }

@@ -34,6 +34,12 @@ pub type Knapsack {
 }
   claim @tray > 0 and are_layers(@layers, @parts, @tray)
 
+// True if `chosen` is some of the parts, with none taken twice.
+pub spec fn is_choice(chosen: [Part], parts: [Part]) -> Bool {
+  (every part in chosen { parts.has(part) })
+    and if parts.all_distinct(part => part.id) { chosen.all_distinct(part => part.id) }
+}
+
 // The parts that have one of these numbers.
 pub spec fn among(parts: [Part], ids: [CartId]) -> [Part] { parts.filter(part => ids.has(part.id)) }
 
@@ -95,9 +101,7 @@ fn next_ratings(without: Ratings, rests: Ratings, part: Part) -> Ratings {
 pub fn Knapsack.top_up(self, eggs: Int, farm_carts: Int) -> List<Part>? {
   require eggs >= 0, farm_carts >= 0
   claim if result is some(chosen) {
-    completes(chosen, eggs, farm_carts, @tray)
-      and (every part in chosen { @parts.has(part) })
-      and if @parts.all_distinct(part => part.id) { chosen.all_distinct(part => part.id) }
+    is_choice(chosen, @parts) and completes(chosen, eggs, farm_carts, @tray)
   }
 
   claim every ids: [CartId] {
