@@ -6,11 +6,6 @@ proof fn place_is_position(state: State, now: Moment, at: Int) {
   require 0 <= at < state.auctions.entries().size
   require every (_, auction) in state.auctions.entries() { now < auction.closes }
   claim ledger.place_in_line(state, now, state.auctions.entries()[at].0) == at + 1
-
-  spec line = state.auctions.entries()
-  spec id = line[at].0
-  prove line[..at].count(((other, auction)) => other < id and now < auction.closes) == at
-  prove line[at..].count(((other, auction)) => other < id and now < auction.closes) == 0
 }
 
 // Settling the auctions whose time is up changes no cart's place.

@@ -56,11 +56,7 @@ pub fn Knapsack.new(tray: Int, own: [Part]) -> Knapsack {
 
   parts = own.sorted_by(part => -part.id)
   var layers: List<Layer> = [first_layer(tray)]
-  for at, part in parts {
-    invariant are_layers(layers, parts[..at], tray)
-
-    layers.push(next_layer(layers[at], part))
-  }
+  for at, part in parts { layers.push(next_layer(layers[at], part)) }
 
   Knapsack { tray, parts, layers }
 }
@@ -85,7 +81,7 @@ fn next_layer(layer: Layer, part: Part) -> Layer {
 
 // For each amount of room, it's best either to leave the part out or to add it to the rest.
 fn next_ratings(without: Ratings, rests: Ratings, part: Part) -> Ratings {
-  claim every room in 0..=16 { is_better_of(result, without, rests, part, room) }
+  claim every room in 0..=max_farm_carts { is_better_of(result, without, rests, part, room) }
 
   var ratings = without
   for room in part.farm_carts..max_farm_carts + 1 {
@@ -122,15 +118,15 @@ pub fn Knapsack.top_up(self, eggs: Int, farm_carts: Int) -> List<Part>? {
 
   // The lowest number comes first, and is taken if any of the best loads has it. That settles ties.
   for at, part in reverse @parts {
-    invariant 0 <= room <= 16 and 0 <= left_over < @tray and @layers[at][left_over][room] == wanted
+    invariant 0 <= room <= max_farm_carts
+      and 0 <= left_over < @tray
+      and @layers[at][left_over][room] == wanted
     invariant left_over == (eggs + chosen.sum(each => each.eggs)) % @tray
-    invariant room == 16 - farm_carts - chosen.sum(each => each.farm_carts)
+    invariant room == max_farm_carts - farm_carts - chosen.sum(each => each.farm_carts)
     invariant top == wanted + chosen.sum(each => rated(each))
     invariant every each in chosen { @parts[at..].has(each) }
-    invariant if @parts.all_distinct(each => each.id) { chosen.all_distinct(each => each.id) }
 
     if part.farm_carts > room { continue }
-    proof remainders_add(eggs + chosen.sum(each => each.eggs), part.eggs, @tray)
     with_part = (left_over + part.eggs) % @tray
     if @layers[at][with_part][room - part.farm_carts] == wanted - part.rating() {
       chosen.push(part)

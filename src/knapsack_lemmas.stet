@@ -44,7 +44,7 @@ spec fn are_layers(layers: [Layer], parts: [Part], tray: Int) -> Bool {
     and every n in 0..parts.size { is_next_layer(layers[n + 1], layers[n], parts[n]) }
 }
 
-pub proof fn remainders_add(a: Int, b: Int, tray: Int) {
+proof fn remainders_add(a: Int, b: Int, tray: Int) {
   require a >= 0, b >= 0, tray > 0
   claim (a % tray + b) % tray == (a + b) % tray
 }

@@ -136,6 +136,7 @@ fn subsets(parts: [Part]) -> List<List<Part>> {
 
   var found: List<List<Part>> = [[]]
   for at, part in parts {
+    // Whichever carts a load has, its choice of the parts so far is among those found.
     invariant every ids: [CartId] { found.has(among(parts[..at], ids)) }
     invariant every subset in found { is_choice(subset, parts[..at]) }
 

@@ -3,6 +3,7 @@ part of plan
 
 // ## A load's totals, from those of its carts
 
+// True if all of the cart's possible totals leave the same number over.
 spec fn is_steady(state: State, name: Name, id: CartId, tray: Int) -> Bool {
   tray > 0 and state.carts.row(id) is some(cart) and every total: Int {
     if could_hold(cart, name, total) { total % tray == least_total(state, name, id) % tray }
@@ -15,7 +16,6 @@ proof fn least_is_least(state: State, name: Name, id: CartId, cart: Cart) {
 
   notebook.true_count_is_listed(cart, name)
   spec range = range_list(cart.fewest, cart.most + 1)
-  prove range[cart.count() - cart.fewest] == cart.count()
   prove every total: Int {
     if could_hold(cart, name, total) { range[total - cart.fewest] == total }
   }
@@ -32,11 +32,6 @@ proof fn least_totals_add(state: State, name: Name, load: Cart, ids: [CartId]) {
   } else {
     least_is_least(state, name, ids[0], load)
   }
-}
-
-proof fn same_shift(a: Int, b: Int, shift: Int, tray: Int) {
-  require a >= 0, b >= 0, shift >= 0, tray > 0
-  claim (a % tray == b % tray) == ((a + shift) % tray == (b + shift) % tray)
 }
 
 proof fn steady_carts_add(
@@ -63,8 +58,6 @@ proof fn steady_carts_add(
       }
     } by {
       steady_carts_add(state, name, first, earlier, tray, share)
-      same_shift(share, least_first, total - share, tray)
-      same_shift(total - share, least_second, least_first, tray)
     }
   }
 }
@@ -89,14 +82,12 @@ proof fn only_steady_carts_add(state: State, name: Name, load: Cart, ids: [CartI
       if could_hold(first, name, share) { share % tray == least_first % tray }
     } by {
       prove could_hold(load, name, share + least_second)
-      same_shift(share, least_first, least_second, tray)
     }
 
     prove every share: Int {
       if could_hold(second, name, share) { share % tray == least_second % tray }
     } by {
       prove could_hold(load, name, least_first + share)
-      same_shift(share, least_second, least_first, tray)
     }
 
     only_steady_carts_add(state, name, first, earlier, tray)
@@ -105,6 +96,7 @@ proof fn only_steady_carts_add(state: State, name: Name, load: Cart, ids: [CartI
 
 // ## What the parts say of the market
 
+// True if the entry says what the market does about its cart.
 spec fn tells(state: State, name: Name, known: Entry) -> Bool {
   state.carts.row(known.id) is some(cart)
     and known.farm_carts == cart.farm_carts
@@ -137,6 +129,7 @@ spec fn is_survey(state: State, now: Moment, name: Name, known: Survey) -> Bool 
     }
 }
 
+// True if the part is for a steady cart, and has that cart's figures.
 spec fn describes(state: State, name: Name, caterer: Caterer, part: Part) -> Bool {
   is_steady(state, name, part.id, caterer.tray)
     and part.farm_carts == state.carts.row(part.id)?.farm_carts
@@ -157,11 +150,6 @@ proof fn part_is_right(state: State, name: Name, order: Order, known: Entry) {
   claim (known.part_for(order) is not none) == suits(state, name, order, known.id)
   claim if known.part_for(order) is some(part) {
     part.id == known.id and describes(state, name, order.caterer, part)
-  }
-
-  if state.carts.row(known.id) is some(cart) { least_is_least(state, name, known.id, cart) }
-  prove is_steady(state, name, known.id, order.caterer.tray) == every total in known.totals {
-    total % order.caterer.tray == known.least % order.caterer.tray
   }
 }
 
@@ -291,6 +279,7 @@ spec fn is_unbeaten(found: Load?, own: Knapsack, bought: [Part], ids: [CartId]) 
   }
 }
 
+// True if the load is built from some choice of carts on sale that the trader can afford.
 spec fn is_found(load: Load, when: When, own: Knapsack, on_sale: [Part], purse: Int) -> Bool {
   any added: [Part], bought: [Part] {
     is_built(load, own, added, bought)
@@ -300,6 +289,7 @@ spec fn is_found(load: Load, when: When, own: Knapsack, on_sale: [Part], purse: 
   }
 }
 
+// True if a row gains as much as the parts with these numbers, should they make a load that counts.
 spec fn is_matched(
   planned: [Row],
   own: Knapsack,
@@ -387,8 +377,6 @@ proof fn same_numbers(parts: [Part], ids: [CartId]) {
 
   spec numbers = parts.map(part => part.id)
   prove numbers.all_distinct(id => id)
-  prove every id in ids { numbers.has(id) }
-  prove every id in numbers { ids.has(id) }
 }
 
 proof fn sure_load_is_searched(

@@ -116,6 +116,9 @@ pub proof fn acting_tells_no_more(a: State, b: State, now: Moment, name: Name, c
   claim if reply(a, now, name, command) returns in_a and reply(b, now, name, command) returns in_b {
     in_a == in_b
       or (in_a is :replied(_) and in_b is :replied(_) and not earns_the_same(a, b, command))
+  } by {
+    // Taking each command by itself keeps this proof quick.
+    cases command
   }
 
   match command {

@@ -211,8 +211,6 @@ proof fn same_open_carts(a: State, b: State, now: Moment, name: Name) {
 
   prove every id: CartId {
     ledger.may_bid(a, now, name, id) == ledger.may_bid(b, now, name, id)
-  } by {
-    same_auction(a, b, name, id)
   }
 
   spec (x, y) = (bidding.open_to(a, now, name), bidding.open_to(b, now, name))
