@@ -116,17 +116,14 @@ pub proof fn acting_tells_no_more(a: State, b: State, now: Moment, name: Name, c
   claim if reply(a, now, name, command) returns in_a and reply(b, now, name, command) returns in_b {
     in_a == in_b
       or (in_a is :replied(_) and in_b is :replied(_) and not earns_the_same(a, b, command))
-  } by {
-    // Taking each command by itself keeps this proof quick.
-    cases command
   }
 
   match command {
     :pack(..) | :buy(..) => same_purchase(a, b, now, name, command)
     :combine(ids) => same_load(a, b, now, name, ids)
-    :bid(id, _) | :retract(id) => same_auction(a, b, name, id)
-    :sweep => same_stakes(a, b, name)
-    else => {}
+    :bid(..) | :retract(_) => same_bidding(a, b, now, name, command)
+    :sell(_) | :deliver(..) => same_sale(a, b, now, name, command)
+    :offer(..) | :withdraw(..) | :sweep => same_errand(a, b, now, name, command)
   }
 }
 

@@ -218,3 +218,29 @@ proof fn same_open_carts(a: State, b: State, now: Moment, name: Name) {
   prove every id in y { x.has(id) }
   same_members_sorted(x, y, (first, second) => first < second)
 }
+
+proof fn same_bidding(a: State, b: State, now: Moment, name: Name, command: Command) {
+  require markets_alike(a, b, name), command is :bid(..) | :retract(_)
+  claim if reply(a, now, name, command) returns in_a and reply(b, now, name, command) returns in_b {
+    in_a == in_b
+  }
+
+  if command is :bid(id, _) | :retract(id) { same_auction(a, b, name, id) }
+}
+
+proof fn same_sale(a: State, b: State, now: Moment, name: Name, command: Command) {
+  require markets_alike(a, b, name), command is :sell(_) | :deliver(..)
+  claim if reply(a, now, name, command) returns in_a and reply(b, now, name, command) returns in_b {
+    in_a == in_b
+      or (in_a is :replied(_) and in_b is :replied(_) and not earns_the_same(a, b, command))
+  }
+}
+
+proof fn same_errand(a: State, b: State, now: Moment, name: Name, command: Command) {
+  require markets_alike(a, b, name), command is :offer(..) | :withdraw(..) | :sweep
+  claim if reply(a, now, name, command) returns in_a and reply(b, now, name, command) returns in_b {
+    in_a == in_b
+  }
+
+  same_stakes(a, b, name)
+}
