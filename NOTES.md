@@ -12,9 +12,11 @@ There are none.
 6. No coin goes missing, and nobody but me can spend my coins or sell my carts.
 7. A trade that was confirmed to me is kept, even if the server crashes.
 8. A load that `plan` shows really fills those trays, and no load that's allowed gains more.
-9. A plan or a tried load rests on my clues alone. It tells me nothing of a count, or of anyone else's clues or bids.
+9. A plan, a tried load or a clue's TOTALS and AFTER rests on my clues alone. It tells me nothing of a count, or of anyone else's clues or bids.
 10. A tried load lists exactly the totals that I'd have after combining those carts.
 11. An auction's end stays put, unless it's further off than its place in the line allows, and then moves only that far.
+12. Buying a clue never leaves me with more totals than AFTER showed.
+13. AFTER equals TOTALS just when the clue would tell me nothing new.
 
 ## Other rules
 - Names are free, and anyone who can reach the server may join. A name is never freed, and a lost key stays lost.
@@ -29,6 +31,8 @@ There are none.
 - If the clock is set back or `--pace` is lowered, deadlines are brought forward. The next cart's place in the line allows it one pace, the one after it two, and so on. An order is allowed 19. A deadline is never put off.
 - A cart that's won stays covered. Only its owner can have it packed, but anyone can still trade clues about it, and read their own notebook for it.
 - A clue's seller keeps it, and its buyer may sell it on. Nobody can pay for a clue that they already hold, but one that their other clues imply costs its full fee.
+- In `clues`, TOTALS is how many totals my notebook has for the cart. AFTER is the most of them that share one remainder in that size of box, so it's the worst case. An average would break rule 12, and the number that I'd really be left with would break rule 4. It's `-` if I hold that very clue.
+- Each row of `clues` stands alone, and is the same whatever my purse holds. With the fullest yard and every clue on offer, `clues` takes no more than a few times as long as `notebook`.
 - Only the first offer of each clue is announced. A sale is told only to its seller.
 - Combining makes a cart with a new number, and ends the offers about its two parts. Everyone's clues about the parts still count in their notebooks.
 - `combine` with several carts does what combining them two at a time from the left would, with the same numbers and news, and gives only the last step's reply. It's all or nothing, even in a crash.
