@@ -1,4 +1,5 @@
-import ./fixtures { new_game }
+import ./cart { FarmEggs }
+import ./fixtures { Game, new_game }
 
 test "a packer charges once, and only the buyer's notebook narrows" {
   var game = new_game([(20, 79, 61)])
@@ -41,8 +42,11 @@ test "a clue is copied to its buyer for the asking price, and can be sold on" {
   expect game.say("ann", "offer 1 12 10") == "NO You don't hold that clue."
   _ = game.say("ann", "pack 1 12")
   _ = game.say("ann", "offer 1 12 10")
-  expect game.say("bob", "clues")
-    == "CART  BOX  PRICE  SELLER  YOUR PRICE\n1     12   10     ann     -\nOK"
+  expect game.say("bob", "clues") == """
+    CART  BOX  PRICE  SELLER  YOUR PRICE  TOTALS  AFTER
+    1     12   10     ann     -           60      5
+    OK
+    """
   expect game.say("ann", "buy 1 12 10") == "NO You already hold that clue."
   expect game.say("bob", "buy 1 12 50")
     .ends_with("OK For 10 coins, ann's certificate says: boxes of 12 leave 1.")
@@ -81,4 +85,90 @@ test "offers last while the cart is in the game, and the earlier of two wins a t
   expect game.say("bob", "buy 2 5 4") == "NO There's no such cart. It may have left."
   expect game.say("bob", "buy 1 5 4").contains("cy's certificate")
   expect game.state.stalls.size() == 1
+}
+
+// ## How much a clue would help
+
+fn Game.pack_and_offer(edit self, name: Name, id: CartId, box: Int, price: Int) {
+  for line in ["pack {id} {box}", "offer {id} {box} {price}"] { @play(name, line) }
+}
+
+// Returns each row's TOTALS and AFTER.
+fn Game.figures(edit self, name: Name, line: Str) -> List<Text> {
+  lines = @say(name, line).lines().map(each => each.words().list().last_items(2).join(" "))
+  copy lines[1..lines.size - 1]
+}
+
+fn bobs_three_offers() -> Game {
+  var game = new_game([(28, 69, 53)])
+  for (box, price) in [(3, 4), (6, 8), (7, 10)] { game.pack_and_offer("bob", 1, box, price) }
+  game
+}
+
+test "each clue on offer shows the totals now and after it, whatever the purse holds" {
+  var game = bobs_three_offers()
+  game.set_purse("ann", each(3_000, 0))
+  (heard, purses) = (game.state.news.latest(), game.purses())
+  expect game.say("ann", each("clues", "clues 1")) == """
+    CART  BOX  PRICE  SELLER  YOUR PRICE  TOTALS  AFTER
+    1     3    4      bob     -           42      14
+    1     6    8      bob     -           42      7
+    1     7    10     bob     -           42      6
+    OK
+    """
+  expect (game.state.news.latest(), game.purses()) == (heard, purses)
+  expect game.figures("bob", "clues 1") == ["1 -", "1 -", "1 -"]
+}
+
+test "the figures follow a trader's purchases, and a useless clue still costs its price" {
+  var game = bobs_three_offers()
+  expect game.say("ann", "buy 1 6 8").starts_with("  7 possible totals: 29 35 41 47 53 59 65\n")
+  expect game.figures("ann", "clues") == ["7 7", "7 -", "7 1"]
+  expect game.say("ann", "buy 1 7 10").starts_with("  1 possible total: 53\n")
+  expect game.figures("ann", "clues") == ["1 1", "1 -", "1 -"]
+  game.play("ann", "buy 1 3 4")
+  expect game.purse("ann") == 3_000 - 8 - 10 - 4
+  expect game.figures("ann", "clues") == ["1 -", "1 -", "1 -"]
+}
+
+test "a trader's clues about the parts count in a combined cart's figures" {
+  var game = new_game([(28, 69, 53), (120, 268, 259)])
+  for _ in 3..=10 { _ = game.state.new_cart_id() }
+  for clue in ["1 5", "1 7", "2 12"] { game.play("ann", "pack {clue}") }
+
+  game.win_all("bob")
+  game.play("bob", "combine 1 2")
+  for box in [2, 8, 9] { game.pack_and_offer("bob", 11, box, 5) }
+
+  expect game.figures("ann", "clues 11") == ["12 12", "12 6", "12 4"]
+  expect game.figures("cy", "clues 11") == ["190 95", "190 24", "190 22"]
+  expect game.say("cy", "clues") == "OK No clues are on offer."
+  expect game.say("cy", "clues 99") == "NO There's no such cart. It may have left."
+
+  // Her clue for 5s is about a part, so she can still buy the one about the whole.
+  game.pack_and_offer("bob", 11, 5, 5)
+  expect game.figures("ann", "clues 11")[1] == "12 3"
+}
+
+test "AFTER is the worst case, whatever the cart holds" {
+  eggs = each(20..=25)
+  var game = new_game([(20, 25, FarmEggs(eggs))])
+  game.pack_and_offer("bob", 1, 5, 1)
+  expect game.figures("ann", "clues") == ["6 2"]
+  left = if eggs % 5 == 0 { "2 -" } else { "1 -" }
+  game.play("ann", "buy 1 5 1")
+  expect game.figures("ann", "clues") == [left]
+}
+
+test "each cart's rows have its own figures, with no commas" {
+  var game = new_game([(1, 1_000, 7), (2, 1_000, 8), (1, 1_000, 9), (20, 79, 61), (20, 49, 30)])
+  game.set_purse("ann", 9_000)
+  game.win_all("ann")
+  game.play("ann", "combine 1 2 3")
+  game.pack_and_offer("ann", 4, 5, 1)
+  game.play("ann", "withdraw 4 5")
+  game.pack_and_offer("ann", 5, 3, 1)
+  game.pack_and_offer("ann", 7, 2, 1)
+  expect game.figures("ann", "clues") == ["10 -", "1499 -"]
+  expect game.figures("bob", "clues 7") == ["2997 1499"]
 }

@@ -182,12 +182,22 @@ fn Model.standing(self, player: Int) -> List<Int> {
 
 // The rows that `clues CART` should show.
 fn Model.best_offers(self, player: Int, id: Int) -> List<Text> {
+  load = @loads[id]
   var rows = List<Text>()
   for box in 2..=12 {
     asks = @asks.filter(ask => ask.id == id and ask.box == box).sorted_by(ask => ask.price)
     best = asks.first() else continue
     own = asks.first_where(ask => ask.seller == player).map(ask => "{ask.price}") else "-"
-    rows.push("{id} {box} {best.price} {players[best.seller]} {own}")
+    totals = @possible(player, load)
+    after = if @facts.has(Fact { holder: player, farms: load.farms, box }) {
+      "-"
+    } else {
+      // Each total might be the true one, and would then leave those with its remainder.
+      lefts = totals.map(truth => totals.count(total => total % box == truth % box))
+      "{lefts.max() else panic("a cart has a total")}"
+    }
+
+    rows.push("{id} {box} {best.price} {players[best.seller]} {own} {totals.size} {after}")
   }
 
   rows

@@ -1,6 +1,6 @@
 // Works out which totals a cart could hold, as far as one trader knows.
 import ./cart { Cart, Clue }
-import ./terms { CartId, Name }
+import ./terms { BoxSize, CartId, Name }
 
 // What it means for a total to be consistent with a trader's clues.
 pub spec fn could_hold(cart: Cart, name: Name, total: Int) -> Bool {
@@ -92,6 +92,15 @@ fn add_marks(edit marks: [Bool], start: Int, row: [Bool]) {
   }
 
   for i in 0..row.size { marks[start + i] = marks[start + i] or row[i] }
+}
+
+// Returns the most of these totals that a clue for this box could leave. It takes the worst
+// remainder and not the true one, which would tell something of the count for free.
+pub fn most_left(totals: [Int], box: BoxSize) -> Int {
+  var counts = [0; terms.largest_box]
+  for total in totals { counts[total % box] += 1 }
+
+  counts.max() else panic("there are remainders")
 }
 
 // A notebook never rules out what's really in the cart.

@@ -7,13 +7,18 @@ import ./loads
 import ./notebook
 import ./plan
 import ./refusal { Refusal }
+import ./stall { Stall }
 import ./state { Order, State }
-import ./terms { CartId, CartIds, coins_text, ids_text, Name }
+import ./terms { BoxSize, CartId, CartIds, coins_text, ids_text, Name }
 import ./traders
 
 const line_width = 80
 const traders_ranked = 10
 const market_heading: List<Text> = ["CART", "EGGS", "LEAVES", "TOTALS", "RESERVE", "BIDS", "YOURS"]
+
+const clues_heading: List<Text> = [
+  "CART", "BOX", "PRICE", "SELLER", "YOUR PRICE", "TOTALS", "AFTER",
+]
 
 fn time_left(now: Moment, end: Moment) -> Text {
   seconds = max((end - now).ms().ceil_div(1_000), 0)
@@ -101,17 +106,32 @@ pub fn clues_on_offer(state: State, name: Name, only: CartId?) -> Text {
 }
 
 fn best_offers(state: State, name: Name, ids: [CartId]) -> Text {
-  var rows: List<List<Text>> = [["CART", "BOX", "PRICE", "SELLER", "YOUR PRICE"]]
-  for id in ids {
-    for ((_, box), stall) in state.stalls.all().under(id).to_list() {
-      best = stall.cheapest() else continue
-      own_price = stall.price_of(name).map(price => "{price}") else "-"
-      rows.push(["{id}", "{box}", "{best.price}", best.seller, own_price])
-    }
-  }
+  rows = ids.flat_map(id => offer_rows(state, name, id))
+  if rows.is_empty() { return "OK No clues are on offer." }
+  "{unicode.format_table([clues_heading] + rows, [])}OK"
+}
 
-  if rows.size == 1 { return "OK No clues are on offer." }
-  "{unicode.format_table(rows, [])}OK"
+fn offer_rows(state: State, name: Name, id: CartId) -> List<List<Text>> {
+  stalls = state.stalls.all().under(id).to_list()
+
+  // A load's totals are slow to work out, so that's done once, and only if they'll be shown.
+  if stalls.all(((_, stall)) => stall.offers.is_empty()) { return [] }
+  cart = state.cart(id)
+  totals = notebook.totals(cart, name)
+  stalls.filter_map(((key, stall)) => offer_row(name, cart, totals, key.1, stall))
+}
+
+fn offer_row(name: Name, cart: Cart, totals: [Int], box: BoxSize, stall: Stall) -> List<Text>? {
+  best = try stall.cheapest()
+  [
+    "{cart.id}",
+    "{box}",
+    "{best.price}",
+    best.seller,
+    stall.price_of(name).map(price => "{price}") else "-",
+    "{totals.size}",
+    if cart.clue_of(name, box) is none { "{notebook.most_left(totals, box)}" } else { "-" },
+  ]
 }
 
 pub fn plan_table(planned: [plan.Row]) -> Text {
