@@ -1,6 +1,6 @@
 #!/usr/bin/env python3
-# Times `plan` on the fullest yards, through the built server. Winning that many carts takes over a
-# minute, so the gate doesn't run this. After `stet build`:
+# Times `plan` and `clues` on the fullest yards, through the built server. Winning that many carts
+# takes over a minute, so the gate doesn't run this. After `stet build`:
 #
 #     PROGRAM=tmp/main PORT=7001 slow/yard.py
 import pathlib
@@ -10,7 +10,7 @@ import time
 
 sys.dont_write_bytecode = True
 sys.path.insert(0, str(pathlib.Path(__file__).parent.parent / "test"))
-from market import Trader, crash, start
+from market import BOXES, Trader, crash, start
 
 
 def solve(trader, cart):
@@ -18,13 +18,13 @@ def solve(trader, cart):
         trader.attempt(f"pack {cart} {box}")  # It may be solved already.
 
 
-def win_carts(trader, wanted):
+def win_carts(trader, wanted, study):
     bids = 0
     while len(owned := trader.carts()) < wanted:
         for row in trader.market():
             if row[6] == "-" and bids < wanted:
                 bids += trader.attempt(f"bid {row[0]} {row[4]}")[-1].startswith("OK")
-                solve(trader, row[0])
+                study(row[0])
         time.sleep(0.5)
     return owned
 
@@ -36,21 +36,26 @@ def compare(trader, what):
     return [row.split() for row in trader.ask("plan")[1:-1]]
 
 
+def rich_ann():
+    """Friends pay Ann for a clue, so that she can afford every cart."""
+    ann = Trader("join ann")
+    ann.market()
+    ann.ask("pack 5 2")
+    ann.ask("offer 5 2 3000")
+    for number in range(30):
+        Trader(f"join friend{number}").ask("buy 5 2 3000")
+    return ann
+
+
 def fullest_yards(data):
     server = start(data, 1)
     try:
-        # Friends pay Ann for a clue, so that she can afford every cart.
-        ann = Trader("join ann")
+        ann = rich_ann()
         login = ann.login
-        ann.market()
-        ann.ask("pack 5 2")
-        ann.ask("offer 5 2 3000")
-        for number in range(30):
-            Trader(f"join friend{number}").ask("buy 5 2 3000")
 
         # Every cart is solved, so each can go in a load. With 49, so can all five on sale, once a
         # slower pace has brought carts that wait and orders that outlast them.
-        assert len(win_carts(ann, 49)) == 49
+        assert len(win_carts(ann, 49, lambda cart: solve(ann, cart))) == 49
         crash(server)
         time.sleep(20)
         server = start(data, 10)
@@ -79,5 +84,52 @@ def fullest_yards(data):
         crash(server)
 
 
+def compare_clues(trader, what):
+    time.sleep(5)  # The burst has to refill, or the limit on commands would set both times.
+    notebook, clues = (trader.least_time(line) for line in ("notebook", "clues"))
+    print(f"with {what}, notebook took {notebook * 1e3:.2f} ms, and clues {clues * 1e3:.2f}")
+    assert len(trader.ask("clues")[1:-1]) == 59 * len(BOXES)
+    assert clues < 5 * notebook
+
+
+def every_clue_on_offer(data):
+    server = start(data, 1)
+    try:
+        ann = rich_ann()
+        sellers = {box: Trader(f"join seller{box}") for box in BOXES}
+
+        def offer_all(cart):
+            for box, seller in sellers.items():
+                seller.attempt(f"pack {cart} {box}")  # It may be packed already.
+                seller.attempt(f"offer {cart} {box} 1")
+
+        assert len(win_carts(ann, 49, offer_all)) == 49
+        for row in ann.market():
+            offer_all(row[0])
+            ann.ask(f"bid {row[0]} {row[4]}")
+        while len(ann.carts()) < 54:
+            time.sleep(0.1)
+
+        # A slower pace brings five carts that wait, once the first ones have left.
+        crash(server)
+        time.sleep(6)
+        server = start(data, 3600)
+        ann, sellers = Trader(ann.login), {box: Trader(each.login) for box, each in sellers.items()}
+        while len(ann.ask("orders")) < 6:
+            time.sleep(0.05)
+        on_sale = [row[0] for row in ann.market()]
+        for cart in on_sale:
+            offer_all(cart)
+
+        compare_clues(ann, "every clue on offer and none bought")
+        for box in (11, 9, 7):
+            for cart in ann.carts() + on_sale:
+                ann.ask(f"buy {cart} {box} 1")
+            compare_clues(ann, f"each cart's clue for {box}s bought")
+    finally:
+        crash(server)
+
+
 with tempfile.TemporaryDirectory() as folder:
     fullest_yards(f"{folder}/data")
+    every_clue_on_offer(f"{folder}/offers")

@@ -1,5 +1,6 @@
 #!/usr/bin/env python3
 # Plays the built server over real sockets: a crowd on one cart, and the largest load.
+import math
 import os
 import re
 import socket
@@ -155,6 +156,16 @@ def largest_load():
         heading = stranger.ask(f"notebook {load}")[0]
         fewest, most = map(int, re.search(r"(\d+) to (\d+) eggs", heading).groups())
         assert blind == tried_blind == list(range(fewest, most + 1))
+
+        for box in BOXES:
+            ann.ask(f"pack {load} {box}")
+            ann.ask(f"offer {load} {box} 1")
+        figures = [row.split()[5:] for row in stranger.ask(f"clues {load}")[1:-1]]
+        assert figures == [[str(len(blind)), str(math.ceil(len(blind) / box))] for box in BOXES]
+        clues = stranger.least_time(f"clues {load}")
+        print(f"every clue on offer for it took {clues * 1e3:.2f} ms")
+        assert clues < 5 * unsolved
+
         assert f"counts {eggs:,} eggs" in ann.ask(f"sell {load}")[-1]
     finally:
         crash(server)
