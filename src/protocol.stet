@@ -64,6 +64,10 @@ pub fn help() -> Text {
 
   """
     {text}
+    In `clues`, TOTALS is how many possible totals your notebook has for the cart. AFTER is
+    the most that you could have left after buying just that clue, or - if you hold it. If
+    the two are equal, the clue would tell you nothing new.
+
     A plan's `now` loads are of your own carts, and its `later` ones need some that are on
     sale. EGGS is the least that a load could hold. GAIN is the caterer's pay for that, less
     the RESERVES, and less the grocer's pay for the least that your own carts could hold.
@@ -123,6 +127,7 @@ fn box_size(word: Str) -> BoxSize? { BoxSize.of(try number(word)) else fail Refu
 fn price(word: Str) -> Price? { Price.of(try number(word)) else fail Refusal.no_such_price }
 
 expect ["notebook [CART...]", "\nplan ", "combine CART CART..."].all(form => help().contains(form))
+expect ["TOTALS is", "AFTER is"].all(column => help().contains(column))
 expect parse("dance") fails Refusal.unknown_command
 expect parse("market now") fails Refusal.usage("market")
 expect parse("bid 1 1000001") fails Refusal.no_such_price
