@@ -97,8 +97,19 @@ fn add_marks(edit marks: [Bool], start: Int, row: [Bool]) {
 // Returns the most of these totals that a clue for this box could leave. It takes the worst
 // remainder and not the true one, which would tell something of the count for free.
 pub fn most_left(totals: [Int], box: BoxSize) -> Int {
+  require every total in totals { total >= 1 }
+  claim never panics
+  claim every left_over: Int { totals.count(total => total % box == left_over) <= result }
+  claim any left_over in 0..box { totals.count(total => total % box == left_over) == result }
+
   var counts = [0; terms.largest_box]
-  for total in totals { counts[total % box] += 1 }
+  for done, total in totals {
+    invariant every left_over in 0..terms.largest_box {
+      counts[left_over] == totals[..done].count(each => each % box == left_over)
+    }
+
+    counts[total % box] += 1
+  }
 
   counts.max() else panic("there are remainders")
 }
@@ -111,6 +122,25 @@ pub proof fn true_count_is_listed(cart: Cart, name: Name) {
     true_count_is_listed(first, name)
     true_count_is_listed(second, name)
   }
+}
+
+// **A clue's worth.** A clue never leaves more totals than `most_left` said. That's as many as
+// there were before just when the clue rules none of them out.
+pub proof fn clue_helps_as_shown(before: Cart, after: Cart, name: Name, clue: Clue) {
+  require after.only_told(before, name, clue)
+  claim totals(after, name).size <= most_left(totals(before, name), clue.box)
+  claim (most_left(totals(before, name), clue.box) == totals(before, name).size)
+    == (totals(after, name) == totals(before, name))
+
+  spec was = totals(before, name)
+  spec kept = was.filter(total => total % clue.box == clue.left_over)
+  prove every total: Int {
+    could_hold(after, name, total)
+      == (could_hold(before, name, total) and total % clue.box == clue.left_over)
+  }
+
+  same_members_sorted(totals(after, name), kept, (x, y) => x < y)
+  true_count_is_listed(after, name)
 }
 
 // Combining loses nothing that a trader knew, and tells them nothing new.

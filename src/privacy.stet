@@ -87,7 +87,7 @@ pub proof fn looking_tells_nothing(a: State, b: State, now: Moment, name: Name, 
     :notebook_page(_) => same_pages(a, b, now, name)
     :tried_load(ids) => same_tried_page(a, b, now, name, ids)
     :plan => same_plan(a, b, now, name)
-    :clues(_) => same_carts_of_interest(a, b, name)
+    :clues(only) => same_offers(a, b, now, name, only)
     else => {}
   }
 }

@@ -112,6 +112,45 @@ proof fn same_notebook(a: State, b: State, now: Moment, name: Name) {
   same_pages(a, b, now, name)
 }
 
+proof fn same_offer_rows(a: State, b: State, name: Name, id: CartId) {
+  require markets_alike(a, b, name)
+  claim if views.offer_rows(a, name, id) returns x and views.offer_rows(b, name, id) returns y {
+    x == y
+  }
+
+  all_same_totals(a, b, name)
+}
+
+proof fn same_best_offers(a: State, b: State, name: Name, ids: [CartId]) {
+  require markets_alike(a, b, name)
+  claim if views.best_offers(a, name, ids) returns x and views.best_offers(b, name, ids) returns y {
+    x == y
+  }
+
+  prove every id: CartId {
+    if views.offer_rows(a, name, id) returns x and views.offer_rows(b, name, id) returns y {
+      x == y
+    }
+  } by {
+    same_offer_rows(a, b, name, id)
+  }
+}
+
+proof fn same_offers(a: State, b: State, now: Moment, name: Name, only: CartId?) {
+  require markets_alike(a, b, name)
+  claim if answer(a, now, name, :clues(only)) returns in_a
+      and answer(b, now, name, :clues(only)) returns in_b {
+    in_a == in_b
+  }
+
+  same_carts_of_interest(a, b, name)
+  if only is some(id) {
+    same_best_offers(a, b, name, [id])
+  } else {
+    same_best_offers(a, b, name, views.carts_of_interest(a, name))
+  }
+}
+
 proof fn same_totals_after_clue(a: Cart, b: Cart, name: Name) {
   require carts_alike(a, b, name)
   claim every told_a: Cart, told_b: Cart, clue: Clue {

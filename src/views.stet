@@ -105,33 +105,60 @@ pub fn clues_on_offer(state: State, name: Name, only: CartId?) -> Text {
   best_offers(state, name, ids)
 }
 
-fn best_offers(state: State, name: Name, ids: [CartId]) -> Text {
-  rows = ids.flat_map(id => offer_rows(state, name, id))
+pub fn best_offers(state: State, name: Name, ids: [CartId]) -> Text {
+  rows = ids.map(id => offer_rows(state, name, id)).flatten()
   if rows.is_empty() { return "OK No clues are on offer." }
   "{unicode.format_table([clues_heading] + rows, [])}OK"
 }
 
-fn offer_rows(state: State, name: Name, id: CartId) -> List<List<Text>> {
+pub fn offer_rows(state: State, name: Name, id: CartId) -> List<List<Text>> {
   stalls = state.stalls.all().under(id).to_list()
 
   // A load's totals are slow to work out, so that's done once, and only if they'll be shown.
   if stalls.all(((_, stall)) => stall.offers.is_empty()) { return [] }
   cart = state.cart(id)
-  totals = notebook.totals(cart, name)
-  stalls.filter_map(((key, stall)) => offer_row(name, cart, totals, key.1, stall))
+  (held, totals) = (cart.clues_of(name), notebook.totals(cart, name))
+  stalls.filter_map(((key, stall)) => offer_row(name, id, held, totals, key.1, stall))
 }
 
-fn offer_row(name: Name, cart: Cart, totals: [Int], box: BoxSize, stall: Stall) -> List<Text>? {
+fn offer_row(
+  name: Name,
+  id: CartId,
+  held: [Clue],
+  totals: [Int],
+  box: BoxSize,
+  stall: Stall,
+) -> List<Text>? {
   best = try stall.cheapest()
   [
-    "{cart.id}",
+    "{id}",
     "{box}",
     "{best.price}",
     best.seller,
     stall.price_of(name).map(price => "{price}") else "-",
     "{totals.size}",
-    if cart.clue_of(name, box) is none { "{notebook.most_left(totals, box)}" } else { "-" },
+    if held.any(clue => clue.box == box) { "-" } else { "{notebook.most_left(totals, box)}" },
   ]
+}
+
+// **Shown worth.** A row's figures are this trader's, for the saved cart and the box that it names.
+pub proof fn rows_show_worth(state: State, name: Name, id: CartId) {
+  claim if offer_rows(state, name, id) returns rows {
+    every row in rows {
+      row.first() == "{id}"
+        and state.carts.row(id) is some(cart)
+        and any box: BoxSize { shows_worth(row, cart, name, box) }
+    }
+  }
+}
+
+spec fn shows_worth(row: [Text], cart: Cart, name: Name, box: BoxSize) -> Bool {
+  totals = notebook.totals(cart, name)
+  is_held = any clue in cart.clues_of(name) { clue.box == box }
+  row.size == 7
+    and row[1] == "{box}"
+    and row[5] == "{totals.size}"
+    and row[6] == if is_held { "-" } else { "{notebook.most_left(totals, box)}" }
 }
 
 pub fn plan_table(planned: [plan.Row]) -> Text {
