@@ -144,11 +144,7 @@ proof fn same_offers(a: State, b: State, now: Moment, name: Name, only: CartId?)
   }
 
   same_carts_of_interest(a, b, name)
-  if only is some(id) {
-    same_best_offers(a, b, name, [id])
-  } else {
-    same_best_offers(a, b, name, views.carts_of_interest(a, name))
-  }
+  if only is some(id) { same_best_offers(a, b, name, [id]) }
 }
 
 proof fn same_totals_after_clue(a: Cart, b: Cart, name: Name) {
