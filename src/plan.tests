@@ -1,5 +1,6 @@
 import random
 import ./cart { FarmEggs }
+import ./day
 import ./fixtures { anns_game, Game, listed_totals, new_game }
 
 const no_plan = "OK No sure load would gain anything. More clues may show one."
@@ -85,6 +86,43 @@ test "a cart on sale has to leave before the order does" {
   // Cart 6's time is up, though it hasn't been sent off yet.
   game.now += 1m
   expect game.plan("ann") == now_rows
+}
+
+// Ann has 3,000 coins. She knows that cart 24, which leaves in 0:30, holds 200 eggs, and that cart
+// 26, which leaves in 2:00, holds 240.
+fn two_solved_carts() -> Game {
+  var game = new_game([])
+  game.state.use_cart_ids(26)
+  day.roll_in(edit game.state, Cart.from_farm(24, 120, 220, 200), game.now + 30s)
+  day.roll_in(edit game.state, Cart.from_farm(26, 136, 258, 240), game.now + 2m)
+  for id in [24, 26] {
+    for box in [11, 12] { game.play("ann", "pack {id} {box}") }
+  }
+
+  game.set_purse("ann", 3_000)
+  game
+}
+
+fn plan_if_school_leaves_in(time: Duration) -> List<Text> {
+  var game = two_solved_carts()
+  day.place_order(edit game.state, Order { caterer: :school, closes: game.now + time })
+  game.plan("ann")
+}
+
+test plan_if_school_leaves_in {
+  135s       => ["school later 440 1468 1172 24 26"]
+  135s - 1ms => ["school later 200 680 520 24"]
+  45s        => ["school later 200 680 520 24"]
+  45s - 1ms  => []
+}
+
+test "a trader's own load is planned and delivered in an order's last second" {
+  var game = two_solved_carts()
+  game.play("ann", "bid 24 680")
+  _ = game.wait(30s)
+  day.place_order(edit game.state, Order { caterer: :school, closes: game.now + 1s })
+  expect game.plan("ann") == ["school now 200 0 400 24"]
+  expect game.say("ann", "deliver 24 school").contains("pays you 1,200 coins.")
 }
 
 test "a rival's clue counts only once it's bought" {
