@@ -193,7 +193,7 @@ fn candidates(trials: [Trial], order: Order, purse: Int, is_later: Bool) -> List
   for trial in trials {
     if trial.totals.any(total => total % order.caterer.tray != 0) { continue }
     if trial.carts.any(cart => cart.leaves is not none) != is_later { continue }
-    if trial.carts.any(cart => cart.leaves is some(end) and end >= order.closes) { continue }
+    if trial.carts.any(cart => cart.leaves is some(end) and end + 15s > order.closes) { continue }
     reserves = trial.carts.sum(cart => cart.reserve)
     if reserves > purse + trial.carts.sum(cart => cart.bid) { continue }
     own_eggs = trial.carts.filter(cart => cart.leaves is none).sum(cart => cart.totals[0])
@@ -314,6 +314,9 @@ test "a trader who follows any row fills the trays, and gains at least what it s
         _ = game.say("ann", "retract {id}")
       }
     }
+
+    // She needs time to hear that she has won, and to type.
+    if row.when is :later { _ = game.wait(15s - 1ms) }
 
     var load = row.load.carts[0]
     if row.load.carts.size > 1 {

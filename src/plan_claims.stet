@@ -29,7 +29,7 @@ spec fn cart_gain(state: State, name: Name, caterer: Caterer, id: CartId) -> Int
 spec fn can_buy_for(state: State, now: Moment, name: Name, order: Order, id: CartId) -> Bool {
   ledger.may_bid(state, now, name, id)
     and state.auctions.row(id) is some(auction)
-    and auction.closes < order.closes
+    and order.closes - auction.closes >= 15s
 }
 
 spec fn is_allowed(state: State, now: Moment, name: Name, order: Order, ids: [CartId]) -> Bool {
