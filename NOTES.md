@@ -17,6 +17,7 @@ There are none.
 11. An auction's end stays put, unless it's further off than its place in the line allows, and then moves only that far.
 12. Buying a clue never leaves me with more totals than AFTER showed.
 13. AFTER equals TOTALS just when the clue would tell me nothing new.
+14. Every auction in a `later` row ends at least 15 seconds before its order does.
 
 ## Other rules
 - Names are free, and anyone who can reach the server may join. A name is never freed, and a lost key stays lost.
@@ -39,7 +40,7 @@ There are none.
 - `notebook` tries a load of any carts, whoever owns them. It refuses a repeated or unknown cart, or too many farm carts.
 - In `plan`, a load is sure if every total that my notebook allows for it fills the trays. Its gain is the caterer's pay for its least total, less the reserves of its carts on sale, less the grocer's pay for the least totals of my own carts in it.
 - The best load has the greatest gain. Ties go to lower reserves, then fewer carts, then the lower number where the two rising lists first differ. Rows are planned separately, so they may share carts.
-- A `now` load has only my carts. A `later` load has at least one that's on sale, and each of those must leave before the order does. Their reserves together must be at most my purse plus my bids on those same carts. A cart whose time is up is no longer on sale, as for `bid`.
+- A `now` load has only my carts. A `later` load has at least one that's on sale, and each of those must leave at least 15 seconds before the order does, by exact times and at any pace. Their reserves together must be at most my purse plus my bids on those same carts. A cart whose time is up is no longer on sale, as for `bid`.
 - A `later` row is shown only if it gains more than the `now` row, or more than 0 if there's none, and never to a trader who owns too many carts to bid.
 - Trying a load and `plan` are free, and change nothing. With the fullest yard, `plan` takes about as long as `notebook`.
 - Four caterers have orders at a time, each for 10 to 19 times the pace. A caterer takes any load, but only an exact one ends the order.

@@ -15,6 +15,9 @@ import ./state { Order, State }
 import ./terms { CartId, Coins, grocer_price, Name, Price }
 import ./traders
 
+// A trader who wins a cart needs this long to hear of it, combine it and deliver it, at any pace.
+pub const time_to_deliver = 15s
+
 pub type When = now | later
 
 pub data Load { carts: List<CartId>, eggs: Int, reserves: Int, gain: Int }
@@ -89,7 +92,7 @@ fn parts_for(entries: [Entry], order: Order) -> List<Part> {
 fn Entry.part_for(self, order: Order) -> Part? {
   (tray, eggs) = (order.caterer.tray, @least)
   if @totals.any(total => total % tray != eggs % tray) { return none }
-  if @sale is some(sale) and sale.closes >= order.closes { return none }
+  if @sale is some(sale) and order.closes - sale.closes < time_to_deliver { return none }
   cost = @sale?.reserve else (grocer_price * eggs)
   Part {
     id: @id,

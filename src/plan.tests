@@ -75,12 +75,12 @@ test "the reserves have to be covered by the purse, and by bids on the same cart
   expect game.purse("ann") == 0 and game.plan("ann") == all_rows
 }
 
-test "a cart on sale has to leave before the order does" {
+test "a cart on sale has to leave 15 seconds before the order does" {
   var game = anns_game()
-  game.state.orders.put("circus", Order { caterer: :circus, closes: game.now + 1m })
+  game.state.orders.put("circus", Order { caterer: :circus, closes: game.now + 75s - 1ms })
   expect game.plan("ann") == all_rows.filter(row => not row.starts_with("circus later"))
 
-  game.state.orders.put("circus", Order { caterer: :circus, closes: game.now + 1m + 1ms })
+  game.state.orders.put("circus", Order { caterer: :circus, closes: game.now + 75s })
   expect game.plan("ann") == all_rows
 
   // Cart 6's time is up, though it hasn't been sent off yet.

@@ -141,7 +141,7 @@ spec fn describes(state: State, name: Name, caterer: Caterer, part: Part) -> Boo
 
 spec fn suits(state: State, name: Name, order: Order, id: CartId) -> Bool {
   is_steady(state, name, id, order.caterer.tray)
-    and if state.auctions.row(id) is some(auction) { auction.closes < order.closes }
+    and if state.auctions.row(id) is some(auction) { order.closes - auction.closes >= 15s }
 }
 
 proof fn part_is_right(state: State, name: Name, order: Order, known: Entry) {

@@ -1,5 +1,6 @@
 // Reads the lines that a signed-in trader sends.
 import ./caterers { Caterer }
+import ./plan
 import ./refusal { Refusal }
 import ./terms { BoxSize, CartId, CartIds, Price }
 
@@ -71,6 +72,7 @@ pub fn help() -> Text {
     A plan's `now` loads are of your own carts, and its `later` ones need some that are on
     sale. EGGS is the least that a load could hold. GAIN is the caterer's pay for that, less
     the RESERVES, and less the grocer's pay for the least that your own carts could hold.
+    Each cart on sale in a `later` load leaves at least {plan.time_to_deliver.seconds()} seconds before the order does.
     OK
     """
 }
@@ -128,6 +130,7 @@ fn price(word: Str) -> Price? { Price.of(try number(word)) else fail Refusal.no_
 
 expect ["notebook [CART...]", "\nplan ", "combine CART CART..."].all(form => help().contains(form))
 expect ["TOTALS is", "AFTER is"].all(column => help().contains(column))
+expect help().contains("at least 15 seconds before the order")
 expect parse("dance") fails Refusal.unknown_command
 expect parse("market now") fails Refusal.usage("market")
 expect parse("bid 1 1000001") fails Refusal.no_such_price
