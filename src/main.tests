@@ -96,23 +96,34 @@ fn join_from(machine: Str, name: Str) -> Text {
   })
 }
 
-test "one address can join a hundred times an hour, and the server's own has no limit" {
+const too_many_joins = "NO Too many people have joined from your address. Try again later."
+
+test "one address can join a hundred times an hour" {
   scenarios.run(main, settings: ["--listen", "0.0.0.0:8090"], () => {
-    refused = "NO Too many people have joined from your address. Try again later."
     for n in 1..=100 { expect join_from("cafe", "guest{n}").starts_with("OK") }
 
-    expect join_from("cafe", "late") == refused
+    expect join_from("cafe", "late") == too_many_joins
     expect join_from("home", "ann").starts_with("OK")
     wait(59m)
-    expect join_from("cafe", "late") == refused
+    expect join_from("cafe", "late") == too_many_joins
     wait(2m)
     expect join_from("cafe", "late").starts_with("OK")
+  })
+}
 
-    // These come last, since after them the simulator gives a remote client the loopback's key.
-    for n in 1..=101 {
-      expect ask("local", "join local{n}").starts_with("OK")
+test "the server's own address can join a thousand times an hour" {
+  scenarios.run(main, settings: ["--listen", "0.0.0.0:8090"], () => {
+    login = join("first")
+    for n in 2..=1_000 {
+      expect ask("local", "join local{n}").starts_with("OK Welcome")
       scenarios.close("local")
     }
+
+    expect ask("local", "join late") == too_many_joins
+    expect ask("again", login).starts_with("OK Welcome, first.")
+    expect join_from("home", "ann").starts_with("OK Welcome")
+    wait(61m)
+    expect ask("later", "join late").starts_with("OK Welcome")
   })
 }
 
