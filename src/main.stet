@@ -6,6 +6,7 @@ import net
 import system
 import tasks
 import server/listener
+import server/rate
 import server/rules
 import server/saved_state
 import ./day
@@ -13,9 +14,17 @@ import ./door
 import ./privacy
 import ./state { database }
 import ./talk
+import ./traders
 
 // The market changes only by a join, a command or the clock, each of which has claims of its own.
 claim never uses saved_state.Database.change except [door.join, talk.respond, keep_time]
+
+// **Names.** Whoever asks, each name is paid for from an allowance of at most 1,000 an hour.
+claim before traders.join(_, _, _) inside door.join {
+  any rate.spend(allowance, _, spent) returned true {
+    spent == 1 and allowance.n <= 1_000 and allowance.per == 1h and allowance.burst is none
+  }
+}
 
 type Pace = Int where 1 <= it <= 86_400
 

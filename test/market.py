@@ -171,6 +171,28 @@ def largest_load():
         crash(server)
 
 
+def own_addresses():
+    """A proxy that spreads its clients over the loopback's addresses gets no more joins."""
+
+    def join(name, source):
+        with socket.create_connection(("127.0.0.1", PORT), 60, (source, 0)) as connection:
+            connection.sendall(f"join {name}\n".encode())
+            lines = connection.makefile()
+            return next(line for line in lines if line.startswith(("OK Welcome", "NO")))
+
+    server = start("door", 3600)
+    try:
+        # A join that's refused counts too.
+        for number in range(1000):
+            verdict = join(f"t{number % 100}", f"127.0.0.{1 + number % 4}")
+            assert verdict.startswith("OK" if number < 100 else "NO That name is taken."), verdict
+        for source in ("127.0.0.1", "127.9.9.9"):
+            assert join("late", source).startswith("NO Too many people"), source
+    finally:
+        crash(server)
+
+
 if __name__ == "__main__":
     crowd(int(os.environ.get("CROWD", 300)))
     largest_load()
+    own_addresses()
