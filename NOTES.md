@@ -21,7 +21,7 @@ There are none.
 
 ## Other rules
 - Names are free, and anyone who can reach the server may join. A name is never freed, and a lost key stays lost.
-- A join that's refused counts against its address.
+- A join that's refused counts against its address. Signing in isn't limited.
 - The market is meant for a few hundred players.
 - The game has no end, and scores never reset.
 - Five carts are on sale at a time. Each shows a range, and every count in it is equally likely.
@@ -50,4 +50,4 @@ There are none.
 - A name is 1 to 16 ASCII letters or digits, and case is ignored everywhere. A trader may be connected more than once.
 - Before signing in, a wrong key, a line that isn't a command or five silent minutes closes the connection. A line over 256 bytes always does.
 - The counts of joins and commands start again when the server does.
-- The quotas are 100,000 traders, 100 joins an hour from one address other than the server's own, 16 farm carts in a load, and 1,000,000 coins for a bid or a clue. A trader who owns 50 carts can't bid. After a burst of 100, a trader is slowed to 20 commands a second, over all of their connections.
+- The quotas are 100,000 traders, 1,000 joins an hour from all of the server's own (loopback) addresses together, 100 from each other address, 16 farm carts in a load, and 1,000,000 coins for a bid or a clue. A trader who owns 50 carts can't bid. After a burst of 100, a trader is slowed to 20 commands a second, over all of their connections.

@@ -13,6 +13,7 @@ import ./traders
 pub const max_line_size = 256
 
 const joins = rate.Rate { name: "joins", n: 100, per: 1h }
+const local_joins = rate.Rate { name: "local joins", n: 1_000, per: 1h }
 const how_to_enter = "Type `join NAME` if you're new here, or `login NAME KEY` if you're back."
 
 // Greets the client, and returns the trader that it signs in as. It returns none if the connection
@@ -50,8 +51,7 @@ fn join(edit connection: listener.Connection, word: Str) -> Name? {
     return none
   }
 
-  is_local = connection.address()?.scope() is some(:loopback)
-  if not is_local and not rate.spend(joins, "{connection.source()}", 1) {
+  if not spend_join(connection) {
     connection.send("NO Too many people have joined from your address. Try again later.\n")
     return none
   }
@@ -73,6 +73,13 @@ fn join(edit connection: listener.Connection, word: Str) -> Name? {
 
   connection.send(key_line)
   name
+}
+
+// Returns false if the client's address has no joins left. The server's own addresses share a
+// larger allowance, since a proxy there speaks for many players.
+fn spend_join(connection: listener.Connection) -> Bool {
+  if connection.address()?.scope() is some(:loopback) { return rate.spend(local_joins, "", 1) }
+  rate.spend(joins, "{connection.source()}", 1)
 }
 
 fn login(edit connection: listener.Connection, word: Str, key: Str) -> Name? {
