@@ -37,3 +37,40 @@ test "a seller who falls behind on their own sales is warned once, and hears the
 
   expect news.since(0, "ann") == "{warning}{lines_for(texts[4_000..])}"
 }
+
+type Audience = everyone | ann | bob
+
+// Alone or added together, these land on each side of the limit.
+table Burst | size: Int {
+  one       | 1
+  half      | 500
+  nearly    | 999
+  full      | 1_000
+  flood     | 1_500
+}
+
+type Bursts = List<(Audience, Burst)> where it.size <= 8
+
+test "what I hear depends only on the notices that were meant for me" (bursts: Bursts) {
+  var news = News.new(), sent = List<(Audience, Text)>()
+
+  // Where a listener may have stopped, in the news and in `sent`.
+  var stops = List<(Int, Int)>()
+  for (audience, burst) in bursts {
+    stops.push((news.latest(), sent.size))
+    for _ in 0..burst.size {
+      text = "{sent.size}"
+      if audience is :everyone { news.announce(text) } else { news.tell(Name(audience.name), text) }
+      sent.push((audience, text))
+    }
+  }
+
+  for (heard, from) in stops {
+    for name in ["ann", "bob", "cy"] {
+      mine = sent[from..].filter(((to, _)) => to is :everyone or to.name == name)
+      latest = lines_for(mine.last_items(1_000).map(((_, text)) => text))
+      expect news.since(heard, Name(name))
+        == if mine.size > 1_000 { "{warning}{latest}" } else { latest }
+    }
+  }
+}

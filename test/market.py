@@ -1,5 +1,5 @@
 #!/usr/bin/env python3
-# Plays the built server over real sockets: a crowd on one cart, and the largest load.
+# Plays the built server over real sockets: crowds, the largest load, and the limit on joins.
 import math
 import os
 import re
@@ -27,6 +27,7 @@ def crash(server):
 class Trader:
     def __init__(self, first_line):
         self.file = socket.create_connection(("127.0.0.1", PORT), timeout=60).makefile("rw")
+        self.news = []
         self.reply()
         self.login = self.ask(first_line)[0].partition("way back in: ")[2]
 
@@ -35,8 +36,7 @@ class Trader:
         while not lines or lines[-1][:2] not in ("OK", "NO", "??"):
             line = self.file.readline()
             assert line, "the server closed the connection"
-            if not line.startswith("* "):
-                lines.append(line.rstrip("\n"))
+            (self.news if line.startswith("* ") else lines).append(line.rstrip("\n"))
         return lines
 
     def attempt(self, line):
@@ -99,6 +99,33 @@ def crowd(size):
         assert last.market()[4][5:] == [str(size), str(2000 + (size - 1) % 500)]
         server.terminate()
         assert server.wait(20) == 0
+    finally:
+        crash(server)
+
+
+def rush(size):
+    """Everyone buys 44 clues at once, and still hears the one notice that's for them."""
+    clues = [f"{cart} {box}" for cart in range(2, 6) for box in BOXES]
+    server = start("rush", 3600)
+    try:
+        ann = Trader("join ann")
+        ann.market()
+        ann.ask("pack 1 2")
+        for clue in clues:
+            ann.ask(f"pack {clue}")
+            ann.ask(f"offer {clue} 1")
+        buyers = [Trader(f"join t{number}") for number in range(size)]
+
+        began = time.time()
+        for buyer in buyers:
+            buyer.file.write("".join(f"buy {clue} 1\n" for clue in clues))
+            buyer.file.flush()
+        ann.ask("offer 1 2 1")
+        for buyer in buyers:
+            assert all(buyer.reply()[-1].startswith("OK") for _ in clues)
+            buyer.ask("me")
+            assert buyer.news == ["* ann offers cart 1 in boxes of 2, for 1 coin."], buyer.news
+        print(f"{size} traders each bought 44 clues at once in {time.time() - began:.1f} s")
     finally:
         crash(server)
 
@@ -194,5 +221,6 @@ def own_addresses():
 
 if __name__ == "__main__":
     crowd(int(os.environ.get("CROWD", 300)))
+    rush(500)
     largest_load()
     own_addresses()
