@@ -18,6 +18,7 @@ There are none.
 12. Buying a clue never leaves me with more totals than AFTER showed.
 13. AFTER equals TOTALS just when the clue would tell me nothing new.
 14. Every auction in a `later` row ends at least 15 seconds before its order does.
+15. Sales between other traders never change the news that I hear, or whether I'm told that I missed some.
 
 ## Other rules
 - Names are free, and anyone who can reach the server may join. A name is never freed, and a lost key stays lost.
@@ -46,7 +47,7 @@ There are none.
 - Four caterers have orders at a time, each for 10 to 19 times the pace. A caterer takes any load, but only an exact one ends the order.
 - A cart's count is announced when it's sold to the grocer or a caterer, or leaves unsold.
 - `sweep` tops a purse up to 500 coins, at most every ten minutes, for a trader with no carts and no bids. Setting the clock back to before a sweep ends its wait.
-- News isn't kept for traders who are away. One who falls 1,000 notices behind is told that they missed some.
+- News isn't kept for traders who are away. If more than 1,000 notices for one trader are waiting, public and private together, they're told once that they missed some, and hear the latest 1,000. Saved notices that are too old for anyone to hear are removed.
 - A name is 1 to 16 ASCII letters or digits, and case is ignored everywhere. A trader may be connected more than once.
 - Before signing in, a wrong key, a line that isn't a command or five silent minutes closes the connection. A line over 256 bytes always does.
 - The counts of joins and commands start again when the server does.

@@ -3,12 +3,27 @@
 import server/store
 import ./terms { Name }
 
-const kept_notices = 1_000
+const max_waiting = 1_000  // notices for one trader
+
+// For each audience. The extra one shows that a trader has fallen too far behind.
+const kept_notices = max_waiting + 1
+
+const max_cleared_at_once = 10_000  // so that one change can't hold up the market
+
+// An audience is a trader's name, or this, which no name can be.
+const everyone = ""
 
 data Notice { to: Name?, text: Text }
+data NoticeIndexes { audience: store.Index<Text> }
 
-// Notices are numbered from 1, with no gaps.
-pub type News { notices: store.Table<Int, Notice> = store.Table() }
+fn Notice.audience(self) -> Text { @to else everyone }
+
+NoticeIndexes is store.Indexes<Int, Notice> {
+  fn add_keys(edit self, _number: Int, notice: Notice) { @audience.add(notice.audience()) }
+}
+
+// Notices are numbered from 1, in one series whoever they're for.
+pub type News { notices: store.Table<Int, Notice, store.InMemory, NoticeIndexes> = store.Table() }
 
 pub News is store.Tables
 
@@ -28,19 +43,30 @@ pub fn News.followed_by(self, text: Str) -> News {
 pub fn News.tell(edit self, name: Name, text: Str) { @add(Notice { to: name, text }) }
 
 fn News.add(edit self, notice: Notice) {
-  number = @latest() + 1
-  @notices.insert(number, notice)
-  @notices.remove(number - kept_notices)
+  audience = notice.audience()
+  @notices.insert(@latest() + 1, notice)
+  if @notices.count_by(it => it.audience, audience) <= kept_notices { return }
+  oldest = @notices.all_with_key(it => it.audience, audience).limit(1).keys()[0]
+  @notices.remove(oldest)
+
+  // Public notices count for everyone, so nobody can still hear a private one that's older.
+  if notice.to is none {
+    _ = @notices.remove_range(:before(oldest), max_cleared_at_once)
+  }
 }
 
 // Returns the lines for a trader who has heard every notice up to the number `heard`.
 pub fn News.since(self, heard: Int, name: Name) -> Text {
-  var lines = if @latest() - heard > kept_notices { "* You missed some news.\n" } else { "" }
-  for notice in @notices.all().after(heard).values() {
-    if notice.to is none or notice.to == name { lines.add("* {notice.text}\n") }
-  }
+  var waiting = @sent_to(everyone, heard) + @sent_to(name, heard)
+  waiting.sort_by(((number, _)) => number)
+  var lines = if waiting.size > max_waiting { "* You missed some news.\n" } else { "" }
+  for (_, notice) in waiting.last_items(max_waiting) { lines.add("* {notice.text}\n") }
 
   lines
+}
+
+fn News.sent_to(self, audience: Str, after: Int) -> List<(Int, Notice)> {
+  @notices.all_with_key(it => it.audience, audience).after(after).to_list()
 }
 
 test "someone who falls too far behind is told so" {

@@ -38,6 +38,26 @@ test "a seller who falls behind on their own sales is warned once, and hears the
   expect news.since(0, "ann") == "{warning}{lines_for(texts[4_000..])}"
 }
 
+test "saved news stops growing, however many traders have made sales" {
+  var news = News.new()
+  for seller in 1..=12 {
+    for _ in 1..=1_500 { news.tell(Name("t{seller}"), "a sale") }
+  }
+
+  expect news.notices.size() == 12 * 1_001
+  texts = List.filled_by(1_002, n => "{n}")
+  for text in texts { news.announce(text) }
+
+  // The last seller's notices are still waiting to be cleared, which makes no difference to them.
+  expect news.notices.size() > 2 * 1_001
+  for name in ["t1", "t12"] {
+    expect news.since(0, Name(name)) == "{warning}{lines_for(texts[2..])}"
+  }
+
+  news.announce("one more")
+  expect news.notices.size() == 1_001
+}
+
 type Audience = everyone | ann | bob
 
 // Alone or added together, these land on each side of the limit.
