@@ -1,0 +1,27 @@
+import ./fixtures { new_game }
+
+test "a bid, an offer and a purchase take amounts with commas" {
+  var game = new_game(List.filled(5, (28, 69, 53)))
+  expect game.say("ann", "bid 5 1,500") == "OK Your sealed bid on cart 5 is 1,500 coins."
+  game.play("bob", "pack 5 2")
+  expect game.say("bob", "offer 5 2 1,000") == "OK Your clue is on offer for 1,000 coins."
+  game.play("ann", "buy 5 2 1,000")
+  expect game.purse("ann") == 500
+  expect game.say("ann", "bid 5 1,000,001") == "NO A price is 1 to 1,000,000 coins."
+}
+
+test "any other comma is refused" {
+  var game = new_game(List.filled(5, (28, 69, 53)))
+  for coins in [
+    "15,00", "1,5000", "1500,000", "0,500", ",500", "500,", "1,,500", ",", "+1,500", "-1,500",
+  ] {
+    expect game.say("ann", "bid 5 {coins}") == "NO Write it as `bid CART COINS`."
+  }
+
+  expect game.say("ann", "bid 1,000 500") == "NO Write it as `bid CART COINS`."
+  expect game.say("ann", "buy 5 1,000 500") == "NO Write it as `buy CART BOX COINS`."
+}
+
+test "an amount without commas may have a plus sign or leading zeros" {
+  expect parse("bid 5 {each("1500", "+1500", "001500")}") == :command(:bid(5, 1_500))
+}
