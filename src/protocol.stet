@@ -126,7 +126,14 @@ fn cart_ids(words: [Str]) -> CartIds? {
 
 fn box_size(word: Str) -> BoxSize? { BoxSize.of(try number(word)) else fail Refusal.no_such_box }
 
-fn price(word: Str) -> Price? { Price.of(try number(word)) else fail Refusal.no_such_price }
+fn price(word: Str) -> Price? {
+  // **Amounts.** What's read is just the number that was written, plainly or as a reply writes it.
+  claim if succeeds and result is some(coins) {
+    word.to_int() == coins or word == coins.with_commas()
+  }
+
+  Price.of(try number(word)) else fail Refusal.no_such_price
+}
 
 expect ["notebook [CART...]", "\nplan ", "combine CART CART..."].all(form => help().contains(form))
 expect ["TOTALS is", "AFTER is"].all(column => help().contains(column))

@@ -25,3 +25,22 @@ test "any other comma is refused" {
 test "an amount without commas may have a plus sign or leading zeros" {
   expect parse("bid 5 {each("1500", "+1500", "001500")}") == :command(:bid(5, 1_500))
 }
+
+test "any price can be copied from a reply into any command that takes one" (coins: Price) {
+  (written, _) = terms.coins_text(coins).cut(' ')
+  expect parse("bid 5 {written}") == :command(:bid(5, coins))
+  expect parse("offer 5 2 {written}") == :command(:offer(5, 2, coins))
+  expect parse("buy 5 2 {written}") == :command(:buy(5, 2, coins))
+}
+
+test "of all the ways to put commas in a price, only the market's is read" (coins: Price) {
+  var words: List<Text> = ["", ","]
+  for digit in "{coins}".chars {
+    words = words.flat_map(word => ["{word}{digit}", "{word}{digit},"])
+  }
+
+  for word in words {
+    is_right = word == "{coins}" or terms.coins_text(coins).starts_with("{word} ")
+    expect price(word) == if is_right { coins } else { none }
+  }
+}
