@@ -19,6 +19,7 @@ There are none.
 13. AFTER equals TOTALS just when the clue would tell me nothing new.
 14. Every auction in a `later` row ends at least 15 seconds before its order does.
 15. Sales between other traders never change the news that I hear, or whether I'm told that I missed some.
+16. An amount is read as just the number that I wrote, or is refused.
 
 ## Other rules
 - Names are free, and anyone who can reach the server may join. A name is never freed, and a lost key stays lost.
@@ -48,6 +49,7 @@ There are none.
 - A cart's count is announced when it's sold to the grocer or a caterer, or leaves unsold.
 - `sweep` tops a purse up to 500 coins, at most every ten minutes, for a trader with no carts and no bids. Setting the clock back to before a sweep ends its wait.
 - News isn't kept for traders who are away. If more than 1,000 notices for one trader are waiting, public and private together, they're told once that they missed some, and hear the latest 1,000. Saved notices that are too old for anyone to hear are removed.
+- An amount with commas can't have a sign or leading zeros, though one without them can. A cart's number or a box's size never has commas.
 - A name is 1 to 16 ASCII letters or digits, and case is ignored everywhere. A trader may be connected more than once.
 - Before signing in, a wrong key, a line that isn't a command or five silent minutes closes the connection. A line over 256 bytes always does.
 - The counts of joins and commands start again when the server does.

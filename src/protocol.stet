@@ -132,7 +132,9 @@ fn price(word: Str) -> Price? {
     word.to_int() == coins or word == coins.with_commas()
   }
 
-  Price.of(try number(word)) else fail Refusal.no_such_price
+  amount = try number(word.replace(",", ""))
+  if word.contains(",") and word != amount.with_commas() { return none }
+  Price.of(amount) else fail Refusal.no_such_price
 }
 
 expect ["notebook [CART...]", "\nplan ", "combine CART CART..."].all(form => help().contains(form))
