@@ -475,3 +475,39 @@ test "whatever the clock and the pace have been, carts and caterers come at toda
     }
   })
 }
+
+// Returns the seconds until each cart on sale leaves.
+fn cart_times() -> List<Int> { rows("ann", "market").map(row => seconds_in(row[2])) }
+
+// Ann joins, pays Bob all that she has, sweeps, and spends 6 coins.
+fn ann_sweeps() {
+  for name in ["ann", "bob"] { _ = join(name) }
+  for line in ["pack 5 2", "offer 5 2 3000"] { _ = send("bob", line) }
+  for line in ["buy 5 2 3000", "sweep", "pack 5 3"] { expect ask("ann", line).starts_with("OK") }
+}
+
+const swept_again = "OK You sweep the market for 6 coins, and now have 500."
+
+test "setting the clock back a little doesn't hold up the carts or a sweep" {
+  step = each(59s, 30s)
+  with_server(() => {
+    ann_sweeps()
+    scenarios.move_clock(-step)
+    wait(20s)
+    times = cart_times()
+    expect 25 <= times[0] <= 27
+    expect times == List.filled_by(5, ahead => times[0] + 45 * ahead)
+    expect ask("ann", "sweep") == swept_again
+    wait(30s)
+    expect rows("ann", "market")[0][0] == "2"
+  })
+}
+
+test "a wait that a step back has ended doesn't return when the clock catches up" {
+  with_server(() => {
+    ann_sweeps()
+    scenarios.move_clock(-2m)
+    wait(3m)
+    expect ask("ann", "sweep") == swept_again
+  })
+}
