@@ -463,8 +463,7 @@ test "whatever the clock and the pace have been, carts and caterers come at toda
         }
       }
 
-      // The store's time stands still through a step back of up to a minute.
-      wait(62s)
+      wait(2s)
       _ = send("viewer", login)
       carts = rows("viewer", "market")
       expect carts.size == 5
@@ -509,5 +508,39 @@ test "a wait that a step back has ended doesn't return when the clock catches up
     scenarios.move_clock(-2m)
     wait(3m)
     expect ask("ann", "sweep") == swept_again
+  })
+}
+
+fn deadlines() -> List<Int> {
+  cart_times() + rows("ann", "orders").map(row => seconds_in(row[3]))
+}
+
+type Pause = Int where 0 <= it <= 40  // seconds, so the first cart is still on sale
+
+test "any step back moves deadlines no more than it has to, and ends just the waits that it passes" (
+  pause: Pause,
+  step: u8,
+) {
+  allowed: List<Int> = [45, 90, 135, 180, 225, 855, 855, 855, 855]
+  with_server(() => {
+    ann_sweeps()
+    wait(1s * pause)
+    before = deadlines()
+    scenarios.move_clock(-1s * step)
+    wait(2s)
+    after = deadlines()
+    for at, limit in allowed {
+      // Between two and three seconds have passed.
+      at_the_step = min(before[at] + step, limit)
+      expect at_the_step - 3 <= after[at] <= at_the_step
+    }
+
+    // The market looks at the clock once a second, so it may miss a step to just before the sweep.
+    wait(1s * step)
+    if step <= pause {
+      expect ask("ann", "sweep").starts_with("NO The market is still clean")
+    }
+
+    if step >= pause + 2 { expect ask("ann", "sweep") == swept_again }
   })
 }
