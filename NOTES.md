@@ -1,7 +1,7 @@
 # Notes
 
 ## Open questions
-There are none.
+- Is it enough to look at the clock once a second? If it's set back to less than a second before a sweep, it may catch up before the market looks, and that sweep's wait then stays.
 
 ## What must always hold
 1. Every certified remainder is true of the cart it names.
@@ -31,7 +31,7 @@ There are none.
 - A bid's coins are set aside until the cart leaves. Others see how many bids there are, and then the winner and the price.
 - A tie between bids or offers goes to the earlier one, and changing yours makes it the latest.
 - An auction whose time ran out while the server was down is settled when it starts again.
-- If the clock is set back or `--pace` is lowered, deadlines are brought forward. The next cart's place in the line allows it one pace, the one after it two, and so on. An order is allowed 19. A deadline is never put off.
+- If the clock is set back by any amount, or `--pace` is lowered, deadlines are brought forward within two seconds, as far as their places need. The next cart's place in the line allows it one pace, the one after it two, and so on. An order is allowed 19. A deadline is never put off.
 - A cart that's won stays covered. Only its owner can have it packed, but anyone can still trade clues about it, and read their own notebook for it.
 - A clue's seller keeps it, and its buyer may sell it on. Nobody can pay for a clue that they already hold, but one that their other clues imply costs its full fee.
 - In `clues`, TOTALS is how many totals my notebook has for the cart. AFTER is the most of them that share one remainder in that size of box, so it's the worst case. An average would break rule 12, and the number that I'd really be left with would break rule 4. It's `-` if I hold that very clue.
@@ -47,7 +47,7 @@ There are none.
 - Trying a load and `plan` are free, and change nothing. With the fullest yard, `plan` takes about as long as `notebook`.
 - Four caterers have orders at a time, each for 10 to 19 times the pace. A caterer takes any load, but only an exact one ends the order.
 - A cart's count is announced when it's sold to the grocer or a caterer, or leaves unsold.
-- `sweep` tops a purse up to 500 coins, at most every ten minutes, for a trader with no carts and no bids. Setting the clock back to before a sweep ends its wait.
+- `sweep` tops a purse up to 500 coins, at most every ten minutes, for a trader with no carts and no bids. Setting the clock back to before a sweep ends its wait, which doesn't return when the clock catches up.
 - News isn't kept for traders who are away. If more than 1,000 notices for one trader are waiting, public and private together, they're told once that they missed some, and hear the latest 1,000. Saved notices that are too old for anyone to hear are removed.
 - An amount with commas can't have a sign or leading zeros, though one without them can. A cart's number or a box's size never has commas.
 - A name is 1 to 16 ASCII letters or digits, and case is ignored everywhere. A trader may be connected more than once.

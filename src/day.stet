@@ -9,6 +9,7 @@ import ./ledger
 import ./news
 import ./state { Order, State }
 import ./terms { CartId, Name }
+import ./traders
 
 const carts_on_sale = 5
 const orders_wanted = 4
@@ -32,6 +33,7 @@ pub fn has_work(state: State, now: Moment, pace: Duration) -> Bool {
   state.auctions.size() < carts_on_sale
     or state.open_orders(now).size < orders_wanted
     or state.orders.all().values().any(order => order.closes > now + pace * longest_order)
+    or not traders.swept_after(state, now).is_empty()
 }
 
 // The latest that a cart may leave, with this many ahead of it.
@@ -76,6 +78,8 @@ pub fn advance(edit state: State, now: Moment, pace: Duration) {
   close_orders(edit state, now)
   hasten_orders(edit state, now + pace * longest_order)
   fill_orders(edit state, now, pace)
+
+  traders.forget_future_sweeps(edit state, now)
 }
 
 fn fill_market(edit state: State, now: Moment, pace: Duration) {

@@ -37,11 +37,11 @@ data Options is cli.Cli {
 fn keep_time(pace: Duration) {
   loop {
     if day.has_work(database.state(), Clock.now(), pace) {
-      database.change(rules.no_caller(), (state, tx) => {
+      database.change(rules.no_caller(), (state, _) => {
         // **True time.** `tx.now` won't do, since it stands still through a small step back.
         claim before day.advance(_, now, _) { last Clock.now() returned time and time == now }
 
-        day.advance(edit state, tx.now, pace)
+        day.advance(edit state, Clock.now(), pace)
       }) catch e {
         Log.line("can't move the carts on, and will try again: {e}")
       }

@@ -508,6 +508,11 @@ test "a wait that a step back has ended doesn't return when the clock catches up
     scenarios.move_clock(-2m)
     wait(3m)
     expect ask("ann", "sweep") == swept_again
+
+    // The new sweep has a wait of its own.
+    _ = send("ann", "pack 5 4")
+    wait(2s)
+    expect ask("ann", "sweep").starts_with("NO The market is still clean")
   })
 }
 

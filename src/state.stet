@@ -18,11 +18,12 @@ pub data Trader {
   last_swept: Moment? = none,
 }
 
-pub data TraderIndexes { score: store.Index<Int> }
+pub data TraderIndexes { score: store.Index<Int>, last_swept: store.Index<Moment> }
 
 pub TraderIndexes is store.Indexes<Name, Trader> {
   fn add_keys(edit self, _name: Name, trader: Trader) {
     if trader.score > 0 { @score.add(trader.score) }
+    if trader.last_swept is some(time) { @last_swept.add(time) }
   }
 }
 

@@ -90,11 +90,11 @@ fn next_line(edit connection: listener.Connection, name: Name, edit heard: Int) 
 fn respond(name: Name, line: Str) -> Text? {
   match protocol.parse(line) {
     :query(query) => commands.look(database.state(), Clock.now(), name, query)
-    :command(command) => database.change(rules.no_caller(), (state, tx) => {
+    :command(command) => database.change(rules.no_caller(), (state, _) => {
       // **True time.** A command goes by the same clock as the carts, read when it gets its turn.
       claim before commands.run(_, now, _, _) { last Clock.now() returned time and time == now }
 
-      commands.run(edit state, tx.now, name, command)
+      commands.run(edit state, Clock.now(), name, command)
     })
     :quit => none
   }

@@ -87,3 +87,14 @@ pub fn sweep(edit state: State, now: Moment, name: Name) -> Text {
   update(edit state, name, trader => { trader.last_swept = now })
   "OK You sweep the market for {coins_text(wage)}, and now have {fresh_start_coins}."
 }
+
+pub fn swept_after(state: State, time: Moment) -> List<Name> {
+  state.traders.all_by(it => it.last_swept).after(time).keys()
+}
+
+// Once the clock is set back to before a sweep, its wait mustn't return as the clock catches up.
+pub fn forget_future_sweeps(edit state: State, now: Moment) {
+  for name in swept_after(state, now) {
+    update(edit state, name, trader => { trader.last_swept = none })
+  }
+}
