@@ -22,7 +22,7 @@
 16. An amount is read as just the number that I wrote, or is refused.
 
 ## Other rules
-- Names are free, and anyone who can reach the server may join. A name is never freed, and a lost key stays lost.
+- Names are free, and anyone who can reach the server may join. A name is never freed, and a lost key stays lost. A crash may save a name whose key never arrived.
 - A join that's refused counts against its address. Signing in isn't limited.
 - The market is meant for a few hundred players.
 - The game has no end, and scores never reset.
@@ -32,10 +32,11 @@
 - A tie between bids or offers goes to the earlier one, and changing yours makes it the latest.
 - An auction whose time ran out while the server was down is settled when it starts again.
 - If the clock is set back by any amount, or `--pace` is lowered, deadlines are brought forward within two seconds, as far as their places need. The next cart's place in the line allows it one pace, the one after it two, and so on. An order is allowed 19. A deadline is never put off.
+- A cart whose time is up can be packed until it's sent off.
 - A cart that's won stays covered. Only its owner can have it packed, but anyone can still trade clues about it, and read their own notebook for it.
 - A clue's seller keeps it, and its buyer may sell it on. Nobody can pay for a clue that they already hold, but one that their other clues imply costs its full fee.
 - In `clues`, TOTALS is how many totals my notebook has for the cart. AFTER is the most of them that share one remainder in that size of box, so it's the worst case. An average would break rule 12, and the number that I'd really be left with would break rule 4. It's `-` if I hold that very clue.
-- Each row of `clues` stands alone, and is the same whatever my purse holds. With the fullest yard and every clue on offer, `clues` takes no more than a few times as long as `notebook`.
+- Each row of `clues` stands alone, and is the same whatever my purse holds. With the fullest yard and every clue on offer, `clues` takes no more than a few times as long as `notebook`, or about six times with hundreds of sellers.
 - Only the first offer of each clue is announced. A sale is told only to its seller.
 - Combining makes a cart with a new number, and ends the offers about its two parts. Everyone's clues about the parts still count in their notebooks.
 - `combine` with several carts does what combining them two at a time from the left would, with the same numbers and news, and gives only the last step's reply. It's all or nothing, even in a crash.
@@ -51,6 +52,6 @@
 - News isn't kept for traders who are away. If more than 1,000 notices for one trader are waiting, public and private together, they're told once that they missed some, and hear the latest 1,000. Saved notices that are too old for anyone to hear are removed.
 - An amount with commas can't have a sign or leading zeros, though one without them can. A cart's number or a box's size never has commas.
 - A name is 1 to 16 ASCII letters or digits, and case is ignored everywhere. A trader may be connected more than once.
-- Before signing in, a wrong key, a line that isn't a command or five silent minutes closes the connection. A line over 256 bytes always does.
+- Before signing in, a wrong key, a line that isn't a command or five silent minutes closes the connection. A line over 256 bytes always does. A trader who leaves a line unfinished for five minutes is dropped.
 - The counts of joins and commands start again when the server does.
 - The quotas are 100,000 traders, 1,000 joins an hour from all of the server's own (loopback) addresses together, 100 from each other address, 16 farm carts in a load, and 1,000,000 coins for a bid or a clue. A trader who owns 50 carts can't bid. After a burst of 100, a trader is slowed to 20 commands a second, over all of their connections.
