@@ -6,8 +6,7 @@ test "the highest bid wins and pays the second, and the rest is returned" {
   _ = game.say("bob", "bid 1 300")
   _ = game.say("cy", "bid 1 210")
   expect game.purses() == [2_750, 2_700, 2_790]
-  expect game.say("cy", "market").lines()[1].words().list()
-    == ["1", "20-80", "1:00", "61", "200", "3", "210"]
+  expect game.rows("cy", "market") == ["1 20-80 1:00 61 200 3 210"]
 
   expect game.wait(1m) == "* Cart 1 goes to bob for 250 coins.\n"
   expect game.purses() == [3_000, 2_750, 3_000]

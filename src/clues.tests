@@ -93,11 +93,7 @@ fn Game.pack_and_offer(edit self, name: Name, id: CartId, box: Int, price: Int) 
   for line in ["pack {id} {box}", "offer {id} {box} {price}"] { @play(name, line) }
 }
 
-// Returns each row's TOTALS and AFTER.
-fn Game.figures(edit self, name: Name, line: Str) -> List<Text> {
-  lines = @say(name, line).lines().map(each => each.words().list().last_items(2).join(" "))
-  copy lines[1..lines.size - 1]
-}
+const figures: [Str] = ["TOTALS", "AFTER"]
 
 fn bobs_three_offers() -> Game {
   var game = new_game([(28, 69, 53)])
@@ -117,18 +113,18 @@ test "each clue on offer shows the totals now and after it, whatever the purse h
     OK
     """
   expect (game.state.news.latest(), game.purses()) == (heard, purses)
-  expect game.figures("bob", "clues 1") == ["1 -", "1 -", "1 -"]
+  expect game.rows("bob", "clues 1", figures) == ["1 -", "1 -", "1 -"]
 }
 
 test "the figures follow a trader's purchases, and a useless clue still costs its price" {
   var game = bobs_three_offers()
   expect game.say("ann", "buy 1 6 8").starts_with("  7 possible totals: 29 35 41 47 53 59 65\n")
-  expect game.figures("ann", "clues") == ["7 7", "7 -", "7 1"]
+  expect game.rows("ann", "clues", figures) == ["7 7", "7 -", "7 1"]
   expect game.say("ann", "buy 1 7 10").starts_with("  1 possible total: 53\n")
-  expect game.figures("ann", "clues") == ["1 1", "1 -", "1 -"]
+  expect game.rows("ann", "clues", figures) == ["1 1", "1 -", "1 -"]
   game.play("ann", "buy 1 3 4")
   expect game.purse("ann") == 3_000 - 8 - 10 - 4
-  expect game.figures("ann", "clues") == ["1 -", "1 -", "1 -"]
+  expect game.rows("ann", "clues", figures) == ["1 -", "1 -", "1 -"]
 }
 
 test "a trader's clues about the parts count in a combined cart's figures" {
@@ -140,24 +136,24 @@ test "a trader's clues about the parts count in a combined cart's figures" {
   game.play("bob", "combine 1 2")
   for box in [2, 8, 9] { game.pack_and_offer("bob", 11, box, 5) }
 
-  expect game.figures("ann", "clues 11") == ["12 12", "12 6", "12 4"]
-  expect game.figures("cy", "clues 11") == ["190 95", "190 24", "190 22"]
+  expect game.rows("ann", "clues 11", figures) == ["12 12", "12 6", "12 4"]
+  expect game.rows("cy", "clues 11", figures) == ["190 95", "190 24", "190 22"]
   expect game.say("cy", "clues") == "OK No clues are on offer."
   expect game.say("cy", "clues 99") == "NO There's no such cart. It may have left."
 
   // Her clue for 5s is about a part, so she can still buy the one about the whole.
   game.pack_and_offer("bob", 11, 5, 5)
-  expect game.figures("ann", "clues 11")[1] == "12 3"
+  expect game.rows("ann", "clues 11", figures)[1] == "12 3"
 }
 
 test "AFTER is the worst case, whatever the cart holds" {
   eggs = each(20..=25)
   var game = new_game([(20, 25, FarmEggs(eggs))])
   game.pack_and_offer("bob", 1, 5, 1)
-  expect game.figures("ann", "clues") == ["6 2"]
+  expect game.rows("ann", "clues", figures) == ["6 2"]
   left = if eggs % 5 == 0 { "2 -" } else { "1 -" }
   game.play("ann", "buy 1 5 1")
-  expect game.figures("ann", "clues") == [left]
+  expect game.rows("ann", "clues", figures) == [left]
 }
 
 test "each cart's rows have its own figures, with no commas" {
@@ -169,6 +165,6 @@ test "each cart's rows have its own figures, with no commas" {
   game.play("ann", "withdraw 4 5")
   game.pack_and_offer("ann", 5, 3, 1)
   game.pack_and_offer("ann", 7, 2, 1)
-  expect game.figures("ann", "clues") == ["10 -", "1499 -"]
-  expect game.figures("bob", "clues 7") == ["2997 1499"]
+  expect game.rows("ann", "clues", figures) == ["10 -", "1499 -"]
+  expect game.rows("bob", "clues 7", figures) == ["2997 1499"]
 }

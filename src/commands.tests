@@ -2,7 +2,8 @@
 // model, whose notebook tries every way of filling the farm carts.
 import random
 import ./cart { FarmEggs }
-import ./fixtures { Game, listed_totals, new_game }
+import ./fixtures { Game, new_game }
+import ./replies { listed_totals }
 import ./terms { Coins }
 
 const players: List<Name> = ["ann", "bob", "cy"]
@@ -208,12 +209,6 @@ fn numbers_in(reply: Str) -> List<Int> {
   plain.words().filter_map(word => word.to_int())
 }
 
-// Returns a listing's rows, with one space between their cells.
-fn rows_in(reply: Str) -> List<Text> {
-  lines = reply.lines()
-  lines[1..max(lines.size - 1, 1)].map(line => line.words().list().join(" "))
-}
-
 fn line_for(verb: Str, id: Int, other: Int, coins: Int) -> Text {
   match verb {
     "pack" | "withdraw" | "combine" => "{verb} {id} {other}"
@@ -251,7 +246,7 @@ fn expect_same_views(edit game: Game, model: Model) {
     expect numbers_in(game.say(name, "me")) == model.standing(viewer)
     for id, load in model.loads {
       expect listed_totals(game.say(name, "notebook {id}")) == model.possible(viewer, load)
-      expect rows_in(game.say(name, "clues {id}")) == model.best_offers(viewer, id)
+      expect game.rows(name, "clues {id}") == model.best_offers(viewer, id)
     }
   }
 }

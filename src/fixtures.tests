@@ -5,6 +5,7 @@ import ./caterers { Caterer }
 import ./commands
 import ./day
 import ./protocol
+import ./replies
 import ./state { Order, State }
 import ./terms { Coins, Name }
 import ./traders
@@ -82,6 +83,11 @@ pub fn Game.play(edit self, name: Name, line: Str) {
   if reply.starts_with("NO") { panic("`{line}` was refused: {reply}") }
 }
 
+// Returns the rows of the table that a line brings, as `table_rows` reads them.
+pub fn Game.rows(edit self, name: Name, line: Str, headings: [Str] = []) -> List<Text> {
+  replies.table_rows(@say(name, line), headings)
+}
+
 // Lets time pass without any new arrivals, and returns the news.
 pub fn Game.wait(edit self, time: Duration) -> Text {
   heard = @state.news.latest()
@@ -114,18 +120,4 @@ pub fn broken_rule(before: State, after: State) -> Text? {
   var tx = saved_state.fake_tx("", Moment.epoch())
   saved_state.run_rules(before, after, edit tx)
   tx.broken_rule.map(failure => "{failure.text()}")
-}
-
-// Reads the totals back from a page of the notebook.
-pub fn listed_totals(page: Str) -> List<Int> {
-  (_, after_count) = page.cut_text(" possible total")
-  (_, listing) = (after_count else panic("no totals")).cut(':')
-  var totals = List<Int>()
-  for word in (listing else panic("no totals")).words() {
-    (from, to) = word.cut('-')
-    first = from.to_int() else break
-    for total in first..=((to else from).to_int() else panic("a bad run")) { totals.push(total) }
-  }
-
-  totals
 }

@@ -6,6 +6,7 @@ import server/listener
 import server/scenarios {
   checkpoint, power_loss, send_sigterm, set_disk_fault, start, wait, write_bytes,
 }
+import ./replies { table_rows }
 
 with scenarios
 
@@ -18,9 +19,17 @@ fn send(connection: Str, line: Str) -> Text {
   write_bytes(connection, "{line}\n", 1s).bytes().utf8_lossy()
 }
 
-// Returns the last line of the reply, leaving out news.
-fn ask(connection: Str, line: Str) -> Text {
-  send(connection, line).lines().last_where(each => not each.starts_with("* ")) else ""
+// Returns the lines of the reply, leaving out news.
+fn reply_to(connection: Str, line: Str) -> List<Text> {
+  send(connection, line).lines().filter(each => not each.starts_with("* ")).map(each => "{each}")
+}
+
+// Returns the last line of the reply.
+fn ask(connection: Str, line: Str) -> Text { reply_to(connection, line).last() else "" }
+
+// Returns the rows of the table that a line brings, as `table_rows` reads them.
+fn rows(connection: Str, line: Str, headings: [Str] = []) -> List<Text> {
+  table_rows(reply_to(connection, line).join("\n"), headings)
 }
 
 // Joins on a connection of the same name, and returns the line that signs in again.
@@ -144,23 +153,17 @@ test "a shutdown doesn't wait for an idle client" {
   })
 }
 
-// Returns the cells of the rows under a listing's heading.
-fn rows(connection: Str, line: Str) -> List<List<Text>> {
-  listing = send(connection, line).lines().filter(each => not each.starts_with("* "))
-  listing[1..listing.size - 1].map(row => row.words().map(word => "{word}"))
-}
-
 test "carts leave and arrive, and a trader who only listens hears of it" {
   with_server(() => {
     _ = join("ann")
-    expect rows("ann", "market").map(row => row[0]) == ["1", "2", "3", "4", "5"]
+    expect rows("ann", "market", ["CART"]) == ["1", "2", "3", "4", "5"]
 
     wait(46s)
     heard = send("ann", "").lines()
     expect heard.size == 2
     expect heard[0].starts_with("* Cart 1 leaves unsold. It held ")
     expect heard[1].starts_with("* Cart 6 rolls in")
-    expect rows("ann", "market").map(row => row[0]) == ["2", "3", "4", "5", "6"]
+    expect rows("ann", "market", ["CART"]) == ["2", "3", "4", "5", "6"]
 
     wait(6m)
     expect ask("ann", "dance") == "NO There's no such command. Try `help`."
@@ -285,10 +288,10 @@ test "whatever fails, a bid is kept with its coins or not at all, and a confirme
     reply = simulate(() => ask("ann", "bid 5 2500"))
 
     _ = send("again", login)
-    bid = rows("again", "market").first_where(row => row[0] == "5")?.last()
+    bids = rows("again", "market", ["CART", "YOURS"])
     purse = ask("again", "market")
-    was_saved = bid == "2500" and purse == "OK You have 500 coins."
-    was_dropped = bid == "-" and purse == "OK You have 3,000 coins."
+    was_saved = bids.has("5 2500") and purse == "OK You have 500 coins."
+    was_dropped = bids.has("5 -") and purse == "OK You have 3,000 coins."
     expect (was_saved and not reply.starts_with("NO"))
       or (was_dropped and not reply.starts_with("OK"))
   })
@@ -297,7 +300,7 @@ test "whatever fails, a bid is kept with its coins or not at all, and a confirme
 test "an auction that ends while the server is down is settled when it's back" {
   with_server(() => {
     login = join("ann")
-    reserve = rows("ann", "market")[0][4].to_int() else panic("no reserve")
+    reserve = rows("ann", "market", ["RESERVE"])[0].to_int() else panic("no reserve")
     _ = send("ann", "bid 1 2500")
     power_loss()
     wait(10m)
@@ -305,7 +308,7 @@ test "an auction that ends while the server is down is settled when it's back" {
     _ = send("again", login)
     expect send("again", "notebook 1").contains("eggs, yours")
     expect ask("again", "market") == "OK You have {(3_000 - reserve).with_commas()} coins."
-    expect rows("again", "market").map(row => row[0]) == ["6", "7", "8", "9", "10"]
+    expect rows("again", "market", ["CART"]) == ["6", "7", "8", "9", "10"]
   })
 }
 
@@ -326,10 +329,10 @@ test "buyers who race a price rise pay the old price or nothing, and only the se
 
 // Buys the next cart to leave, and returns its number.
 fn win_next_cart(name: Str) -> Int {
-  next = rows(name, "market")[0]
-  expect ask(name, "bid {next[0]} {next[4]}").starts_with("OK")
+  next = rows(name, "market", ["CART", "RESERVE"])[0]
+  expect ask(name, "bid {next}").starts_with("OK")
   wait(46s)
-  next[0].to_int() else panic("no cart number")
+  next.cut(' ').0.to_int() else panic("no cart number")
 }
 
 test "a cart that's sold and combined at once goes just one way" {
@@ -427,10 +430,12 @@ test "a restart with a quicker pace doesn't wait for the old one" {
   })
 }
 
-// Reads a time such as 3:45 from a listing.
-fn seconds_in(cell: Str) -> Int {
-  [minutes, seconds] = cell.split(':').filter_map(part => part.to_int()) else panic("not a time")
-  60 * minutes + seconds
+// Returns the seconds until each cart in `market`, or each order in `orders`, leaves.
+fn seconds_left(connection: Str, listing: Str) -> List<Int> {
+  rows(connection, listing, ["LEAVES"]).map(time => {
+    [minutes, seconds] = time.split(':').filter_map(part => part.to_int()) else panic("not a time")
+    60 * minutes + seconds
+  })
 }
 
 test "a restart moves only the ends that are further off than their places allow" {
@@ -439,7 +444,7 @@ test "a restart moves only the ends that are further off than their places allow
     start(["--listen", "127.0.0.1:8090", "--pace", "{pace}"])
     _ = join("ann")
     expected = if pace == 10 { [10, 20, 30, 40, 50] } else { [45, 90, 135, 180, 225] }
-    expect rows("ann", "market").map(row => seconds_in(row[2])) == expected
+    expect seconds_left("ann", "market") == expected
   })
 }
 
@@ -465,18 +470,15 @@ test "whatever the clock and the pace have been, carts and caterers come at toda
 
       wait(2s)
       _ = send("viewer", login)
-      carts = rows("viewer", "market")
+      carts = seconds_left("viewer", "market")
       expect carts.size == 5
-      for ahead, cart in carts { expect seconds_in(cart[2]) <= (ahead + 1) * pace }
-      for order in rows("viewer", "orders") { expect seconds_in(order[3]) <= 19 * pace }
+      for ahead, seconds in carts { expect seconds <= (ahead + 1) * pace }
+      for seconds in seconds_left("viewer", "orders") { expect seconds <= 19 * pace }
 
       scenarios.close("viewer")
     }
   })
 }
-
-// Returns the seconds until each cart on sale leaves.
-fn cart_times() -> List<Int> { rows("ann", "market").map(row => seconds_in(row[2])) }
 
 // Ann joins, pays Bob all that she has, sweeps, and spends 6 coins.
 fn ann_sweeps() {
@@ -493,12 +495,12 @@ test "setting the clock back a little doesn't hold up the carts or a sweep" {
     ann_sweeps()
     scenarios.move_clock(-step)
     wait(20s)
-    times = cart_times()
+    times = seconds_left("ann", "market")
     expect 25 <= times[0] <= 27
     expect times == List.filled_by(5, ahead => times[0] + 45 * ahead)
     expect ask("ann", "sweep") == swept_again
     wait(30s)
-    expect rows("ann", "market")[0][0] == "2"
+    expect rows("ann", "market", ["CART"])[0] == "2"
   })
 }
 
@@ -517,7 +519,7 @@ test "a wait that a step back has ended doesn't return when the clock catches up
 }
 
 fn deadlines() -> List<Int> {
-  cart_times() + rows("ann", "orders").map(row => seconds_in(row[3]))
+  seconds_left("ann", "market") + seconds_left("ann", "orders")
 }
 
 type Pause = Int where 0 <= it <= 40  // seconds, so the first cart is still on sale

@@ -1,7 +1,8 @@
 import random
 import ./cart { FarmEggs }
 import ./day
-import ./fixtures { anns_game, Game, listed_totals, new_game }
+import ./fixtures { anns_game, Game, new_game }
+import ./replies { listed_totals, table_rows }
 
 const no_plan = "OK No sure load would gain anything. More clues may show one."
 
@@ -19,12 +20,12 @@ const all_rows: List<Text> = [
   "wedding now 180 0 540 1 2",
 ]
 
-// Returns the rows of a trader's plan, with one space between their cells.
+// Returns the rows of a trader's plan, whose last line has to say whether there are any.
 fn Game.plan(edit self, name: Name) -> List<Text> {
-  lines = @say(name, "plan").lines()
-  if lines == [no_plan] { return [] }
-  expect lines.size > 2 and lines.last() == "OK"
-  lines[1..lines.size - 1].map(line => line.words().list().join(" "))
+  reply = @say(name, "plan")
+  planned = table_rows(reply)
+  expect if planned.is_empty() { reply == no_plan } else { reply.ends_with("\nOK") }
+  planned
 }
 
 test "a plan has the best of a trader's own loads for each order" {

@@ -1,6 +1,7 @@
 import random
 import ./caterers { Caterer }
-import ./fixtures { listed_totals, new_game }
+import ./fixtures { new_game }
+import ./replies { listed_totals }
 
 const readme: [u8] = embed "../README.md"
 

@@ -1,6 +1,7 @@
 import random
 import ./cart { FarmEggs }
-import ./fixtures { anns_game, listed_totals, new_game }
+import ./fixtures { anns_game, new_game }
+import ./replies { listed_totals }
 
 test "combining carries every trader's own clues forward, and adds the eggs" {
   var game = new_game([(20, 39, 25), (20, 39, 31)])
