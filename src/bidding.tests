@@ -3,8 +3,8 @@ import ./fixtures { new_game }
 test "the highest bid wins and pays the second, and the rest is returned" {
   var game = new_game([(20, 80, 61)])
   expect game.say("ann", "bid 1 250") == "OK Your sealed bid on cart 1 is 250 coins."
-  _ = game.say("bob", "bid 1 300")
-  _ = game.say("cy", "bid 1 210")
+  game.play("bob", "bid 1 300")
+  game.play("cy", "bid 1 210")
   expect game.purses() == [2_750, 2_700, 2_790]
   expect game.rows("cy", "market") == ["1 20-80 1:00 61 200 3 210"]
 
@@ -18,7 +18,7 @@ test "the highest bid wins and pays the second, and the rest is returned" {
 test "a lone bidder pays the reserve, however often they bid" {
   var game = new_game([(20, 80, 61)])
   expect game.say("ann", "bid 1 199") == "NO The least you can bid is 200 coins."
-  for coins in [2_000, 3_000] { expect game.say("ann", "bid 1 {coins}").starts_with("OK") }
+  for coins in [2_000, 3_000] { game.play("ann", "bid 1 {coins}") }
 
   expect game.say("ann", "bid 1 3001") == "NO You need 3,001 coins for that."
   expect game.wait(1m) == "* Cart 1 goes to ann for 200 coins.\n"
@@ -26,18 +26,18 @@ test "a lone bidder pays the reserve, however often they bid" {
 
 test "a tie goes to the earlier bid, and a changed bid loses its place" {
   var game = new_game([(20, 80, 61)])
-  for name in ["ann", "cy", "bob", "ann"] { _ = game.say(Name(name), "bid 1 220") }
+  for name in ["ann", "cy", "bob", "ann"] { game.play(Name(name), "bid 1 220") }
 
   expect game.wait(1m) == "* Cart 1 goes to cy for 220 coins.\n"
 }
 
 test "the same coins can't back two bids" {
   var game = new_game([(20, 80, 61), (20, 80, 30)])
-  _ = game.say("ann", "bid 1 2900")
+  game.play("ann", "bid 1 2900")
   expect game.say("ann", "bid 2 200") == "NO You need 200 coins for that."
   expect game.say("ann", "retract 1") == "OK You take back 2,900 coins."
   expect game.say("ann", "retract 1") == "NO You have no bid on that cart."
-  _ = game.say("ann", "bid 2 200")
+  game.play("ann", "bid 2 200")
   expect game.wait(1m)
     == "* Cart 1 leaves unsold. It held 61 eggs.\n* Cart 2 goes to ann for 200 coins.\n"
 }
@@ -53,7 +53,7 @@ test "bids can't change once the time is up" {
 
 test "a trader with fifty carts can't bid" {
   var game = new_game(List.filled_by(50, _ => (1, 1, 1)))
-  for id in 1..=50 { _ = game.say("ann", "bid {id} 4") }
+  for id in 1..=50 { game.play("ann", "bid {id} 4") }
 
   _ = game.wait(1m)
   game.roll_in(1, 1, 1)

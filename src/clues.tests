@@ -9,7 +9,7 @@ test "a packer charges once, and only the buyer's notebook narrows" {
   expect game.say("ann", "pack 1 12") == "NO You already hold that clue."
   expect game.purse("ann") == 2_976
 
-  _ = game.say("ann", "pack 1 5")
+  game.play("ann", "pack 1 5")
   expect game.say("ann", "notebook 1") == """
     Cart 1, 20 to 79 eggs, on sale
       cart 1: boxes of 12 leave 1, boxes of 5 leave 1
@@ -31,7 +31,7 @@ test "a packer needs a cart, a box that exists, and the fee" {
     expect game.say("ann", line) == "NO Write it as `pack CART BOX`."
   }
 
-  traders.pay_town(edit game.state, "ann", 2_990)
+  game.set_purse("ann", 10)
   expect game.say("ann", "pack 1 6") == "NO You need 12 coins for that."
   expect game.say("ann", "pack 1 5").ends_with("boxes of 5 leave 1.")
   expect game.purse("ann") == 0
@@ -40,8 +40,8 @@ test "a packer needs a cart, a box that exists, and the fee" {
 test "a clue is copied to its buyer for the asking price, and can be sold on" {
   var game = new_game([(20, 79, 61)])
   expect game.say("ann", "offer 1 12 10") == "NO You don't hold that clue."
-  _ = game.say("ann", "pack 1 12")
-  _ = game.say("ann", "offer 1 12 10")
+  game.play("ann", "pack 1 12")
+  game.play("ann", "offer 1 12 10")
   expect game.say("bob", "clues") == """
     CART  BOX  PRICE  SELLER  YOUR PRICE  TOTALS  AFTER
     1     12   10     ann     -           60      5
@@ -52,7 +52,7 @@ test "a clue is copied to its buyer for the asking price, and can be sold on" {
     .ends_with("OK For 10 coins, ann's certificate says: boxes of 12 leave 1.")
   expect game.say("bob", "notebook 1") == game.say("ann", "notebook 1")
 
-  _ = game.say("bob", "offer 1 12 7")
+  game.play("bob", "offer 1 12 7")
   expect game.say("cy", "buy 1 12 10").contains("For 7 coins, bob's")
   expect game.purses() == [2_986, 2_997, 2_993]
   expect game.state.news.since(1, "ann")
@@ -62,7 +62,7 @@ test "a clue is copied to its buyer for the asking price, and can be sold on" {
 
 test "a buyer isn't charged for an offer that was raised or withdrawn" {
   var game = new_game([(20, 79, 61)])
-  for line in ["pack 1 5", "offer 1 5 4", "offer 1 5 5"] { _ = game.say("ann", line) }
+  for line in ["pack 1 5", "offer 1 5 4", "offer 1 5 5"] { game.play("ann", line) }
 
   expect game.say("bob", "buy 1 5 4") == "NO Nobody offers that clue at that price."
   expect game.say("bob", "withdraw 1 5") == "NO You aren't offering that clue."
@@ -76,11 +76,11 @@ test "offers last while the cart is in the game, and the earlier of two wins a t
   var game = new_game([(20, 79, 61), (20, 79, 30)])
   for name in ["cy", "ann"] {
     for line in ["pack 1 5", "offer 1 5 4", "pack 2 5", "offer 2 5 4"] {
-      _ = game.say(Name(name), line)
+      game.play(Name(name), line)
     }
   }
 
-  _ = game.say("bob", "bid 1 200")
+  game.play("bob", "bid 1 200")
   _ = game.wait(1m)
   expect game.say("bob", "buy 2 5 4") == "NO There's no such cart. It may have left."
   expect game.say("bob", "buy 1 5 4").contains("cy's certificate")
@@ -129,7 +129,7 @@ test "the figures follow a trader's purchases, and a useless clue still costs it
 
 test "a trader's clues about the parts count in a combined cart's figures" {
   var game = new_game([(28, 69, 53), (120, 268, 259)])
-  for _ in 3..=10 { _ = game.state.new_cart_id() }
+  game.skip_to_cart(11)
   for clue in ["1 5", "1 7", "2 12"] { game.play("ann", "pack {clue}") }
 
   game.win_all("bob")

@@ -269,9 +269,7 @@ test "the market agrees with a plain model" {
 
     // In every other game, Bob and Cy are nearly ruined.
     purses: List<Int> = if seed % 2 == 0 { [3_000, 3_000, 3_000] } else { [3_000, 499, 20] }
-    for player, name in players {
-      traders.pay_town(edit game.state, name, Coins(3_000 - purses[player]))
-    }
+    for player, name in players { game.set_purse(name, Coins(purses[player])) }
 
     loads = Map.of([0, 1, 2, 3], farm => (farm + 1, Load { farms: [farm] }))
     var model = Model { farms, loads, next_id: 5, purses }
@@ -319,11 +317,11 @@ test "a trader with no clues sees the same, whatever the carts hold and others k
   farms = random_farms(edit rng)
   var plain = game_with(farms)
   var other = game_with(farms.map(farm => Farm { ..farm, eggs: farm.low + farm.high - farm.eggs }))
-  for id in 1..=4 { _ = other.say("bob", "pack {id} {2 + rng.below(11)}") }
+  for id in 1..=4 { other.play("bob", "pack {id} {2 + rng.below(11)}") }
 
   // Bob's bid on cart 4 differs too, and is sealed.
-  _ = plain.say("bob", "bid 4 200")
-  _ = other.say("bob", "bid 4 300")
+  plain.play("bob", "bid 4 200")
+  other.play("bob", "bid 4 300")
 
   looks = [
     "market", "notebook", "clues", "orders", "me", "top", "notebook 4", "buy 1 2 99", "sell 1",

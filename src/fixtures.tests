@@ -7,7 +7,7 @@ import ./day
 import ./protocol
 import ./replies
 import ./state { Order, State }
-import ./terms { Coins, Name }
+import ./terms { CartId, Coins, Name }
 import ./traders
 
 pub data Game { state: State, now: Moment }
@@ -28,8 +28,7 @@ pub fn new_game(carts: [(FarmEggs, FarmEggs, FarmEggs)]) -> Game {
 pub fn anns_game(in_cart_2: FarmEggs = 259, boxes_for_cart_6: [Int] = [5, 8]) -> Game {
   var game = new_game([(28, 69, 53), (120, 268, in_cart_2), (30, 75, 47)])
   game.win_all("ann")
-  for _ in 4..=5 { _ = game.state.new_cart_id() }
-
+  game.skip_to_cart(6)
   game.roll_in(37, 71, 67)
   game.roll_in(160, 479, 162)
   for _ in 8..=10 { game.roll_in(25, 60, 30) }
@@ -49,14 +48,24 @@ pub fn Game.set_purse(edit self, name: Name, coins: Coins) {
   traders.earn_from_town(edit @state, name, coins)
 }
 
-pub fn Game.roll_in(edit self, fewest: FarmEggs, most: FarmEggs, eggs: FarmEggs) {
-  cart = Cart.from_farm(@state.new_cart_id(), fewest, most, eggs)
-  day.roll_in(edit @state, cart, @now + 1m)
+// Uses up numbers, so that the next cart gets this one.
+pub fn Game.skip_to_cart(edit self, id: CartId) {
+  @state.use_cart_ids(Size(id - 1 - @state.last_cart_id))
 }
 
-// The order is open for ten minutes.
-pub fn Game.order(edit self, caterer: Caterer) {
-  day.place_order(edit @state, Order { caterer, closes: @now + 10m })
+pub fn Game.roll_in(
+  edit self,
+  fewest: FarmEggs,
+  most: FarmEggs,
+  eggs: FarmEggs,
+  leaves_in: Duration = 1m,
+) {
+  cart = Cart.from_farm(@state.new_cart_id(), fewest, most, eggs)
+  day.roll_in(edit @state, cart, @now + leaves_in)
+}
+
+pub fn Game.order(edit self, caterer: Caterer, leaves_in: Duration = 10m) {
+  day.place_order(edit @state, Order { caterer, closes: @now + leaves_in })
 }
 
 // Returns the reply to a line. As on the server, a refused command's edits are dropped.
@@ -80,8 +89,11 @@ pub fn Game.say(edit self, name: Name, line: Str) -> Text {
 // Makes a move that has to be accepted.
 pub fn Game.play(edit self, name: Name, line: Str) {
   reply = @say(name, line)
-  if reply.starts_with("NO") { panic("`{line}` was refused: {reply}") }
+  if not replies.is_ok(reply) { panic("`{line}` was refused: {reply}") }
 }
+
+// Makes a move that was chosen blindly, and so may be refused.
+pub fn Game.attempt(edit self, name: Name, line: Str) { _ = @say(name, line) }
 
 // Returns the rows of the table that a line brings, as `table_rows` reads them.
 pub fn Game.rows(edit self, name: Name, line: Str, headings: [Str] = []) -> List<Text> {
@@ -100,9 +112,7 @@ pub fn Game.wait(edit self, time: Duration) -> Text {
 
 // Buys every cart that's on sale, at its reserve.
 pub fn Game.win_all(edit self, name: Name) {
-  for (id, auction) in @state.auctions.all().to_list() {
-    _ = @say(name, "bid {id} {auction.reserve}")
-  }
+  for (id, auction) in @state.auctions.all().to_list() { @play(name, "bid {id} {auction.reserve}") }
 
   _ = @wait(1m)
 }

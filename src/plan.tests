@@ -1,6 +1,5 @@
 import random
 import ./cart { FarmEggs }
-import ./day
 import ./fixtures { anns_game, Game, new_game }
 import ./replies { listed_totals, table_rows }
 
@@ -39,7 +38,7 @@ test "a plan has the best of a trader's own loads for each order" {
 
 test "ties go to fewer carts and then to lower numbers, and a load has sixteen farm carts at most" {
   var game = new_game(List.filled(16, (40, 40, 40)))
-  _ = game.state.new_cart_id()
+  game.skip_to_cart(18)
   for _ in 18..=19 { game.roll_in(40, 40, 40) }
 
   game.win_all("cy")
@@ -93,9 +92,10 @@ test "a cart on sale has to leave 15 seconds before the order does" {
 // 26, which leaves in 2:00, holds 240.
 fn two_solved_carts() -> Game {
   var game = new_game([])
-  game.state.use_cart_ids(26)
-  day.roll_in(edit game.state, Cart.from_farm(24, 120, 220, 200), game.now + 30s)
-  day.roll_in(edit game.state, Cart.from_farm(26, 136, 258, 240), game.now + 2m)
+  game.skip_to_cart(24)
+  game.roll_in(120, 220, 200, leaves_in: 30s)
+  game.skip_to_cart(26)
+  game.roll_in(136, 258, 240, leaves_in: 2m)
   for id in [24, 26] {
     for box in [11, 12] { game.play("ann", "pack {id} {box}") }
   }
@@ -106,7 +106,7 @@ fn two_solved_carts() -> Game {
 
 fn plan_if_school_leaves_in(time: Duration) -> List<Text> {
   var game = two_solved_carts()
-  day.place_order(edit game.state, Order { caterer: :school, closes: game.now + time })
+  game.order(:school, leaves_in: time)
   game.plan("ann")
 }
 
@@ -121,7 +121,7 @@ test "a trader's own load is planned and delivered in an order's last second" {
   var game = two_solved_carts()
   game.play("ann", "bid 24 680")
   _ = game.wait(30s)
-  day.place_order(edit game.state, Order { caterer: :school, closes: game.now + 1s })
+  game.order(:school, leaves_in: 1s)
   expect game.plan("ann") == ["school now 200 0 400 24"]
   expect game.say("ann", "deliver 24 school").contains("pays you 1,200 coins.")
 }
@@ -238,7 +238,7 @@ fn Game.roll_in_any(edit self, edit rng: random.Rng) {
   spread = if rng.chance(0.6) { 0 } else { rng.below(14) }
   @roll_in(FarmEggs(fewest), FarmEggs(fewest + spread), FarmEggs(fewest + rng.below(spread + 1)))
   for _ in 0..rng.below(4) {
-    _ = @say("ann", "pack {@state.last_cart_id} {2 + rng.below(11)}")
+    @attempt("ann", "pack {@state.last_cart_id} {2 + rng.below(11)}")
   }
 }
 
@@ -255,13 +255,13 @@ fn random_market(edit rng: random.Rng) -> Game {
 
   for _ in 0..rng.below(6) {
     game.roll_in_any(edit rng)
-    _ = game.say("ann", "bid {game.state.last_cart_id} {rng.below(40)}")
+    game.attempt("ann", "bid {game.state.last_cart_id} {rng.below(40)}")
     game.now += 5s
   }
 
   // This gives one of her own carts a higher number than those on sale.
   if rng.chance(0.3) and game.state.carts_of("ann") is [first, second, ..] {
-    _ = game.say("ann", "combine {first} {second}")
+    game.attempt("ann", "combine {first} {second}")
   }
 
   for caterer in Caterer.all {
@@ -311,8 +311,8 @@ test "a trader who follows any row fills the trays, and gains at least what it s
     for (id, auction) in on_sale {
       if row.load.carts.has(id) {
         _ = game.wait(auction.closes - game.now)
-      } else {
-        _ = game.say("ann", "retract {id}")
+      } else if auction.bid_of("ann") is not none {
+        game.play("ann", "retract {id}")
       }
     }
 

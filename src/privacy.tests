@@ -3,7 +3,7 @@
 import random
 import ./cart { FarmEggs }
 import ./fixtures { Game, new_game }
-import ./terms { Coins, Name }
+import ./terms { Name }
 import ./traders
 
 // The two markets' counts are a multiple of 60 apart, so these boxes can't tell them apart.
@@ -27,8 +27,8 @@ fn two_markets(edit rng: random.Rng) -> Markets {
 
   // Bob holds different clues in each.
   for id in 1..=5 {
-    expect markets.first.say("bob", "pack {id} 7").contains("OK")
-    expect markets.second.say("bob", "pack {id} {8 + rng.below(2)}").contains("OK")
+    markets.first.play("bob", "pack {id} 7")
+    markets.second.play("bob", "pack {id} {8 + rng.below(2)}")
   }
 
   markets
@@ -36,8 +36,8 @@ fn two_markets(edit rng: random.Rng) -> Markets {
 
 // Makes a move that has to succeed in both markets.
 fn Markets.play(edit self, name: Name, line: Str) {
-  replies = [@first.say(name, line), @second.say(name, line)]
-  expect replies.all(reply => not reply.starts_with("NO"))
+  @first.play(name, line)
+  @second.play(name, line)
 }
 
 fn every_line(box: Int) -> List<Text> {
@@ -104,8 +104,8 @@ test "no reply or news gives away a count, a rival's clue or a sealed bid" {
     for line in ["bid 1 500", "bid 2 500", "bid 4 500"] { markets.play("ann", line) }
 
     // Bob's sealed bid is on either side of the 650 that the others try.
-    expect markets.first.say("bob", "bid 3 600").starts_with("OK")
-    expect markets.second.say("bob", "bid 3 700").starts_with("OK")
+    markets.first.play("bob", "bid 3 600")
+    markets.second.play("bob", "bid 3 700")
     markets.play("bob", "bid 5 500")
     markets.expect_alike(box, edit refusals)
 
@@ -118,8 +118,8 @@ test "no reply or news gives away a count, a rival's clue or a sealed bid" {
 
     markets.play("bob", "combine 3 5")
     for name in [Name("ann"), Name("cy")] {
-      traders.pay_town(edit markets.first.state, name, Coins(markets.first.purse(name) - 5))
-      traders.pay_town(edit markets.second.state, name, Coins(markets.second.purse(name) - 5))
+      markets.first.set_purse(name, 5)
+      markets.second.set_purse(name, 5)
     }
 
     markets.expect_alike(box, edit refusals)

@@ -1,16 +1,18 @@
 // Reads the market's replies back, for tests with a server and without one.
 
+pub fn is_ok(reply: Str) -> Bool { reply.lines().last()?.starts_with("OK") == true }
+
 // Returns a table's rows, with one space between their cells. If any headings are given, it keeps
 // just those columns. A reply that's only an OK has no rows.
 pub fn table_rows(reply: Str, headings: [Str] = []) -> List<Text> {
-  var lines = reply.lines()
-  expect lines.pop() is some(verdict) and verdict.starts_with("OK")
-  if lines.is_empty() { return [] }
+  expect is_ok(reply)
+  lines = reply.lines()
+  if lines.size == 1 { return [] }
   columns = headings.map(heading => {
     cells(lines[0]).find_where(cell => cell == heading) else panic("there's no column {heading}")
   })
 
-  lines[1..].map(line => {
+  lines[1..lines.size - 1].map(line => {
     row = cells(line)
     if columns.is_empty() { row.join(" ") } else { columns.map(column => row[column]).join(" ") }
   })

@@ -6,15 +6,15 @@ test "a trader with nothing left can sweep for a fresh start, every ten minutes"
   refused = "NO Sweeping is for traders with no carts, no bids and under 500 coins."
   expect game.say("ann", "sweep") == refused
 
-  pay_town(edit game.state, "ann", 2_600)
-  _ = game.say("ann", "bid 1 200")
+  game.set_purse("ann", 400)
+  game.play("ann", "bid 1 200")
   expect game.say("ann", "sweep") == refused
   _ = game.wait(1m)
   expect game.say("ann", "sweep") == refused
-  _ = game.say("ann", "sell 1")
+  game.play("ann", "sell 1")
   expect game.say("ann", "sweep") == "OK You sweep the market for 56 coins, and now have 500."
 
-  pay_town(edit game.state, "ann", 500)
+  game.set_purse("ann", 0)
   _ = game.wait(599s)
   expect game.say("ann", "sweep") == "NO The market is still clean from last time. Try later."
   _ = game.wait(1s)
@@ -24,7 +24,7 @@ test "a trader with nothing left can sweep for a fresh start, every ten minutes"
 test "a sweep while the clock ran a day fast doesn't keep a ruined trader out for a day" {
   var game = new_game([])
   for jump in [24h, 10m - 24h] {
-    pay_town(edit game.state, "ann", Coins(game.purse("ann")))
+    game.set_purse("ann", 0)
     game.now += jump
     expect game.say("ann", "sweep").starts_with("OK")
   }
@@ -33,7 +33,7 @@ test "a sweep while the clock ran a day fast doesn't keep a ruined trader out fo
 test "whatever the clock has done, a ruined trader waits ten minutes at most" (jumps: List<i32>) {
   var game = new_game([])
   for jump in jumps {
-    pay_town(edit game.state, "ann", Coins(game.purse("ann")))
+    game.set_purse("ann", 0)
     game.now += Duration.from_seconds(jump)
     if game.say("ann", "sweep").starts_with("OK") { continue }
     game.now += 10m
@@ -47,16 +47,16 @@ test "the best traders are those who have filled trays with the most eggs" {
 
   expect game.say("cy", "top") == "OK Nobody has filled a tray yet."
   for (name, id) in [("ann", 1), ("bob", 2), ("cy", 3), ("cy", 4)] {
-    _ = game.say(Name(name), "bid {id} 200")
+    game.play(Name(name), "bid {id} 200")
   }
 
   expect game.say("cy", "me")
     == "Purse: 2,600 coins\nSet aside for bids: 400 coins\nCarts: none\nEggs in full trays: 0\nOK"
   _ = game.wait(1m)
   expect game.say("cy", "me").contains("bids: 0 coins\nCarts: 3 4\n")
-  _ = game.say("cy", "deliver 3 bakery")
-  _ = game.say("ann", "deliver 1 bakery")
-  _ = game.say("bob", "deliver 2 wedding")
+  game.play("cy", "deliver 3 bakery")
+  game.play("ann", "deliver 1 bakery")
+  game.play("bob", "deliver 2 wedding")
   expect game.say("cy", "top") == "TRADER  EGGS IN FULL TRAYS\nbob     60\nann     24\nOK"
 }
 

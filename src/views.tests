@@ -8,7 +8,7 @@ const readme: [u8] = embed "../README.md"
 test "the sample game goes as README.md says" {
   var game = new_game([(28, 69, 53), (120, 268, 259), (30, 75, 60)])
   for caterer in [Caterer.bakery, :circus, :hospital, :wedding] { game.order(caterer) }
-  for _ in 4..=8 { _ = game.state.new_cart_id() }
+  game.skip_to_cart(9)
 
   for line in [
     "pack 1 5", "pack 1 7", "pack 2 12", "notebook 1 2", "pack 3 12", "plan", "bid 1 214",

@@ -5,8 +5,8 @@ import ./replies { listed_totals }
 
 test "combining carries every trader's own clues forward, and adds the eggs" {
   var game = new_game([(20, 39, 25), (20, 39, 31)])
-  for line in ["pack 1 12", "pack 2 10", "offer 2 10 5"] { _ = game.say("ann", line) }
-  for line in ["pack 1 11", "pack 2 12"] { _ = game.say("bob", line) }
+  for line in ["pack 1 12", "pack 2 10", "offer 2 10 5"] { game.play("ann", line) }
+  for line in ["pack 1 11", "pack 2 12"] { game.play("bob", line) }
 
   game.win_all("ann")
   expect game.say("ann", "combine 1 2")
@@ -32,8 +32,8 @@ test "combining carries every trader's own clues forward, and adds the eggs" {
 
 test "only its owner can sell or combine a cart, and never with itself" {
   var game = new_game([(20, 39, 25), (20, 39, 31)])
-  _ = game.say("ann", "bid 1 500")
-  _ = game.say("bob", "bid 2 500")
+  game.play("ann", "bid 1 500")
+  game.play("bob", "bid 2 500")
   expect game.say("ann", "sell 1") == "NO That cart isn't yours."
 
   _ = game.wait(1m)
@@ -48,7 +48,7 @@ test "only its owner can sell or combine a cart, and never with itself" {
 test "a load can't be made of more than sixteen carts" {
   var game = new_game(List.filled_by(17, _ => (1, 9, 5)))
   game.win_all("ann")
-  _ = game.say("ann", "combine 1 2")
+  game.play("ann", "combine 1 2")
   for id in 3..=16 {
     expect game.say("ann", "combine {id} {id + 15}").ends_with("cart {id + 16}.")
   }
@@ -100,7 +100,7 @@ test "combining several is combining two at a time, and gives the page that was 
   var game = new_game(List.filled_by(8, _ => (10, 29, FarmEggs(10 + rng.below(20)))))
   names: List<Name> = ["ann", "bob", "cy"]
   for _ in 0..20 {
-    _ = game.say(names[rng.below(3)], "pack {1 + rng.below(8)} {2 + rng.below(11)}")
+    game.attempt(names[rng.below(3)], "pack {1 + rng.below(8)} {2 + rng.below(11)}")
   }
 
   game.win_all("ann")
@@ -151,7 +151,7 @@ test "the notebook shows which orders a cart may fill, while they're open" {
   for caterer in [Caterer.palace, Caterer.circus, Caterer.hospital] { game.order(caterer) }
 
   game.win_all("ann")
-  for line in ["pack 1 3", "pack 1 5"] { _ = game.say("ann", line) }
+  for line in ["pack 1 3", "pack 1 5"] { game.play("ann", line) }
 
   expect game.say("ann", "notebook 1")
     .ends_with("30 45 60 75\n  fills trays: circus 1 of 4, palace for sure\nOK")
