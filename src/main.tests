@@ -6,43 +6,14 @@ import server/listener
 import server/scenarios {
   checkpoint, power_loss, send_sigterm, set_disk_fault, start, wait, write_bytes,
 }
-import ./replies { table_rows }
+import ./scenes { ask, pass_starting_coins, play, rows, send, sign_up, with_server }
 
 with scenarios
 
-fn with_server(scenario: fn()) {
-  scenarios.run(main, settings: ["--listen", "127.0.0.1:8090"], scenario)
-}
-
-// Sends a line on the named connection, which stays open, and returns all that arrives.
-fn send(connection: Str, line: Str) -> Text {
-  write_bytes(connection, "{line}\n", 1s).bytes().utf8_lossy()
-}
-
-// Returns the lines of the reply, leaving out news.
-fn reply_to(connection: Str, line: Str) -> List<Text> {
-  send(connection, line).lines().filter(each => not each.starts_with("* ")).map(each => "{each}")
-}
-
-// Returns the last line of the reply.
-fn ask(connection: Str, line: Str) -> Text { reply_to(connection, line).last() else "" }
-
-// Returns the rows of the table that a line brings, as `table_rows` reads them.
-fn rows(connection: Str, line: Str, headings: [Str] = []) -> List<Text> {
-  table_rows(reply_to(connection, line).join("\n"), headings)
-}
-
-// Joins on a connection of the same name, and returns the line that signs in again.
-fn join(name: Str) -> Text {
-  reply = send(name, "join {name}")
-  (_, rest) = reply.cut_text("way back in: ")
-  (rest else panic("{name} didn't join")).lines()[0]
-}
-
 test "a trader's key works after a power failure, and no other key does" {
   with_server(() => {
-    login = join("ann")
-    bobs_key = join("bob").cut_last(' ').1 else ""
+    login = sign_up("ann")
+    bobs_key = sign_up("bob").cut_last(' ').1 else ""
     power_loss()
     start([])
     expect ask("again", login).starts_with("OK Welcome, ann. You have 3,000 coins.")
@@ -56,7 +27,7 @@ test "a trader's key works after a power failure, and no other key does" {
 
 test "a join that may have been saved still gives the key" {
   with_server(() => {
-    _ = join("bob")
+    _ = sign_up("bob")
     set_disk_fault(:full)
     expect send("ann", "join ann")
       .ends_with("back.\nNO The market can't save anything just now. Try again.\n")
@@ -122,7 +93,7 @@ test "one address can join a hundred times an hour" {
 
 test "the server's own address can join a thousand times an hour" {
   scenarios.run(main, settings: ["--listen", "0.0.0.0:8090"], () => {
-    login = join("first")
+    login = sign_up("first")
     for n in 2..=1_000 {
       expect ask("local", "join local{n}").starts_with("OK Welcome")
       scenarios.close("local")
@@ -145,7 +116,7 @@ test "a stranger's line that isn't a command closes the connection" {
 
 test "a shutdown doesn't wait for an idle client" {
   with_server(() => {
-    _ = join("ann")
+    _ = sign_up("ann")
     since = checkpoint()
     send_sigterm()
     expect since.exit_codes() == [0]
@@ -155,7 +126,7 @@ test "a shutdown doesn't wait for an idle client" {
 
 test "carts leave and arrive, and a trader who only listens hears of it" {
   with_server(() => {
-    _ = join("ann")
+    _ = sign_up("ann")
     expect rows("ann", "market", ["CART"]) == ["1", "2", "3", "4", "5"]
 
     wait(46s)
@@ -173,25 +144,21 @@ test "carts leave and arrive, and a trader who only listens hears of it" {
 
 test "a flood of commands is slowed down, and all are answered" {
   with_server(() => {
-    _ = join("ann")
+    _ = sign_up("ann")
     since = checkpoint()
-    flood = "dance\n".repeat(200)
-    reply = scenarios.write_bytes_until("ann", flood, 20s, so_far => {
-      so_far.bytes().utf8_lossy().count("NO ") == 200
-    })
-
-    expect reply.bytes().utf8_lossy().count("NO ") == 200
+    expect flood("ann", "dance", 200, 20s).count("NO ") == 200
     expect checkpoint().at - since.at >= 4_900
   })
 }
 
-// Sends a command many times at once, and waits for all of the replies.
-fn flood(connection: Str, line: Str, times: Int) {
-  reply = scenarios.write_bytes_until(connection, "{line}\n".repeat(times), 2m, so_far => {
+// Sends a command many times at once, and returns the replies once they've all arrived.
+fn flood(connection: Str, line: Str, times: Int, timeout: Duration = 2m) -> Text {
+  reply = scenarios.write_bytes_until(connection, "{line}\n".repeat(times), timeout, so_far => {
     verdicts(so_far.bytes()) == times
   })
 
   expect verdicts(reply.bytes()) == times
+  reply.bytes().utf8_lossy()
 }
 
 fn verdicts(replies: [u8]) -> Int {
@@ -200,9 +167,9 @@ fn verdicts(replies: [u8]) -> Int {
 
 test "a second connection doesn't double a trader's pace" {
   with_server(() => {
-    _ = send("also-ann", join("ann"))
+    play("also-ann", sign_up("ann"))
     since = checkpoint()
-    for connection in ["ann", "also-ann"] { flood(connection, "me", 100) }
+    for connection in ["ann", "also-ann"] { _ = flood(connection, "me", 100) }
 
     expect checkpoint().at - since.at >= 4_900
   })
@@ -221,15 +188,15 @@ test "however a trader spreads their commands, they get one allowance, and other
 
   sent = clients.sum(visits => visits.sum(((_, times)) => times))
   with_server(() => {
-    login = join("ann")
-    _ = join("bob")
-    _ = send("ann", "pack 5 2")
+    login = sign_up("ann")
+    _ = sign_up("bob")
+    play("ann", "pack 5 2")
     wait(1s)
     since = checkpoint()
     _ = tasks.map_index(clients.size, i => {
       for (line, times) in clients[i] {
-        _ = send("client-{i}", login)
-        flood("client-{i}", line, times)
+        play("client-{i}", login)
+        _ = flood("client-{i}", line, times)
         scenarios.close("client-{i}")
       }
     })
@@ -239,7 +206,7 @@ test "however a trader spreads their commands, they get one allowance, and other
     done = checkpoint()
     expect fair_time <= done.at - since.at < fair_time + 1_500
 
-    flood("bob", "me", 100)
+    _ = flood("bob", "me", 100)
     expect checkpoint().at - done.at < 500
   })
 }
@@ -252,10 +219,10 @@ fn totals(name: Str, cart: Int) -> Text {
 
 test "clues are private, and are kept through a power failure" {
   with_server(() => {
-    login = join("ann")
-    _ = join("bob")
+    login = sign_up("ann")
+    _ = sign_up("bob")
     untouched = totals("bob", 5)
-    for box in [7, 9, 11] { expect ask("ann", "pack 5 {box}").starts_with("OK") }
+    for box in [7, 9, 11] { play("ann", "pack 5 {box}") }
 
     solved = totals("ann", 5)
     expect solved.starts_with("total: ")
@@ -271,8 +238,8 @@ test "clues are private, and are kept through a power failure" {
 
 test "a trader who bids on two connections at once can't spend the same coins twice" {
   with_server(() => {
-    login = join("ann")
-    _ = send("also-ann", login)
+    login = sign_up("ann")
+    play("also-ann", login)
     replies = simulate(only: [], () => {
       tasks.map([("ann", 1), ("also-ann", 2)], ((client, cart)) => ask(client, "bid {cart} 2000"))
     })
@@ -284,10 +251,10 @@ test "a trader who bids on two connections at once can't spend the same coins tw
 
 test "whatever fails, a bid is kept with its coins or not at all, and a confirmed one is kept" {
   with_server(() => {
-    login = join("ann")
+    login = sign_up("ann")
     reply = simulate(() => ask("ann", "bid 5 2500"))
 
-    _ = send("again", login)
+    play("again", login)
     bids = rows("again", "market", ["CART", "YOURS"])
     purse = ask("again", "market")
     was_saved = bids.has("5 2500") and purse == "OK You have 500 coins."
@@ -299,13 +266,13 @@ test "whatever fails, a bid is kept with its coins or not at all, and a confirme
 
 test "an auction that ends while the server is down is settled when it's back" {
   with_server(() => {
-    login = join("ann")
+    login = sign_up("ann")
     reserve = rows("ann", "market", ["RESERVE"])[0].to_int() else panic("no reserve")
-    _ = send("ann", "bid 1 2500")
+    play("ann", "bid 1 2500")
     power_loss()
     wait(10m)
     start([])
-    _ = send("again", login)
+    play("again", login)
     expect send("again", "notebook 1").contains("eggs, yours")
     expect ask("again", "market") == "OK You have {(3_000 - reserve).with_commas()} coins."
     expect rows("again", "market", ["CART"]) == ["6", "7", "8", "9", "10"]
@@ -314,8 +281,8 @@ test "an auction that ends while the server is down is settled when it's back" {
 
 test "buyers who race a price rise pay the old price or nothing, and only the seller hears" {
   with_server(() => {
-    for name in ["ann", "bob", "cy", "dee"] { _ = join(name) }
-    for line in ["pack 5 5", "offer 5 5 8"] { _ = send("ann", line) }
+    for name in ["ann", "bob", "cy", "dee"] { _ = sign_up(name) }
+    for line in ["pack 5 5", "offer 5 5 8"] { play("ann", line) }
 
     moves = [("bob", "buy 5 5 8"), ("ann", "offer 5 5 900"), ("cy", "buy 5 5 8")]
     replies = simulate(only: [], () => tasks.map(moves, ((name, line)) => send(name, line)))
@@ -327,24 +294,26 @@ test "buyers who race a price rise pay the old price or nothing, and only the se
   })
 }
 
-// Buys the next cart to leave, and returns its number.
-fn win_next_cart(name: Str) -> Int {
-  next = rows(name, "market", ["CART", "RESERVE"])[0]
-  expect ask(name, "bid {next}").starts_with("OK")
-  wait(46s)
-  next.cut(' ').0.to_int() else panic("no cart number")
+// Ann joins and wins carts 1 to `last`. This returns the line that signs her in again.
+fn ann_wins_carts(last: Int) -> Text {
+  login = sign_up("ann")
+
+  // Even two wagons can cost more than she starts with.
+  _ = sign_up("bob")
+  pass_starting_coins(from: "bob", to: "ann")
+  for id in 1..=last {
+    cart_and_reserve = rows("ann", "market", ["CART", "RESERVE"])[0]
+    expect cart_and_reserve.starts_with("{id} ")
+    play("ann", "bid {cart_and_reserve}")
+    wait(46s)
+  }
+
+  login
 }
 
 test "a cart that's sold and combined at once goes just one way" {
   with_server(() => {
-    _ = send("also-ann", join("ann"))
-
-    // Bob pays Ann for a clue, since two wagons can cost more than she starts with.
-    _ = join("bob")
-    for line in ["pack 5 2", "offer 5 2 3000"] { _ = send("ann", line) }
-
-    expect ask("bob", "buy 5 2 3000").starts_with("OK")
-    expect [win_next_cart("ann"), win_next_cart("ann")] == [1, 2]
+    play("also-ann", ann_wins_carts(2))
     moves = [("ann", "sell 1"), ("also-ann", "combine 1 2")]
     replies = simulate(only: [], () => tasks.map(moves, ((client, line)) => ask(client, line)))
     expect replies.count(reply => reply.starts_with("OK")) == 1
@@ -352,23 +321,12 @@ test "a cart that's sold and combined at once goes just one way" {
   })
 }
 
-// Ann joins and wins carts 1 to 3. This returns the line that signs her in again.
-fn ann_wins_three_carts() -> Text {
-  login = join("ann")
-  _ = join("bob")
-  for line in ["pack 5 2", "offer 5 2 3000"] { _ = send("ann", line) }
-
-  expect ask("bob", "buy 5 2 3000").starts_with("OK")
-  expect List.filled_by(3, _ => win_next_cart("ann")) == [1, 2, 3]
-  login
-}
-
 test "whatever fails, several carts are combined wholly or not at all" {
   with_server(() => {
-    login = ann_wins_three_carts()
+    login = ann_wins_carts(3)
     reply = simulate(() => ask("ann", "combine 1 2 3"))
 
-    _ = send("again", login)
+    play("again", login)
     carts = send("again", "me").lines().first_where(line => line.starts_with("Carts: ")) else ""
     if carts == "Carts: 1 2 3" {
       expect not reply.starts_with("OK")
@@ -382,7 +340,7 @@ test "whatever fails, several carts are combined wholly or not at all" {
 
 test "of two loads that share a cart and are made at once, just one is made" {
   with_server(() => {
-    _ = send("also-ann", ann_wins_three_carts())
+    play("also-ann", ann_wins_carts(3))
     moves = [("ann", "combine 1 2 3"), ("also-ann", "combine 3 2")]
     replies = simulate(only: [], () => tasks.map(moves, ((client, line)) => ask(client, line)))
     expect replies.count(reply => reply.starts_with("OK")) == 1
@@ -395,7 +353,7 @@ test "of two loads that share a cart and are made at once, just one is made" {
 
 test "caterers give up in time, and others take their place" {
   with_server(() => {
-    _ = join("ann")
+    _ = sign_up("ann")
     expect rows("ann", "orders").size == 4
     wait(7m)
     expect not send("ann", "").contains("gives up")
@@ -408,7 +366,7 @@ test "caterers give up in time, and others take their place" {
 
 test "carts keep coming after a clock that ran a day fast is put right" {
   with_server(() => {
-    _ = join("ann")
+    _ = sign_up("ann")
     for jump in [24h, -24h] {
       scenarios.move_clock(jump)
       wait(2s)
@@ -424,7 +382,7 @@ test "a restart with a quicker pace doesn't wait for the old one" {
   scenarios.run(main, settings: ["--listen", "127.0.0.1:8090", "--pace", "86400"], () => {
     wait(2s)
     start(["--listen", "127.0.0.1:8090", "--pace", "45"])
-    _ = join("ann")
+    _ = sign_up("ann")
     wait(46s)
     expect send("ann", "").contains("rolls in")
   })
@@ -442,7 +400,7 @@ test "a restart moves only the ends that are further off than their places allow
   pace = each(45, 60, 10)
   with_server(() => {
     start(["--listen", "127.0.0.1:8090", "--pace", "{pace}"])
-    _ = join("ann")
+    _ = sign_up("ann")
     expected = if pace == 10 { [10, 20, 30, 40, 50] } else { [45, 90, 135, 180, 225] }
     expect seconds_left("ann", "market") == expected
   })
@@ -455,7 +413,7 @@ test "whatever the clock and the pace have been, carts and caterers come at toda
   paces = [10, 45, 3_600, 86_400]
   jumps = [1s, 50s, 2m, 1h, 24h * 365]
   with_server(() => {
-    login = join("ann")
+    login = sign_up("ann")
     var pace = 45
     for _ in 0..4 {
       jump = jumps[rng.below(jumps.size)]
@@ -469,7 +427,7 @@ test "whatever the clock and the pace have been, carts and caterers come at toda
       }
 
       wait(2s)
-      _ = send("viewer", login)
+      play("viewer", login)
       carts = seconds_left("viewer", "market")
       expect carts.size == 5
       for ahead, seconds in carts { expect seconds <= (ahead + 1) * pace }
@@ -482,9 +440,9 @@ test "whatever the clock and the pace have been, carts and caterers come at toda
 
 // Ann joins, pays Bob all that she has, sweeps, and spends 6 coins.
 fn ann_sweeps() {
-  for name in ["ann", "bob"] { _ = join(name) }
-  for line in ["pack 5 2", "offer 5 2 3000"] { _ = send("bob", line) }
-  for line in ["buy 5 2 3000", "sweep", "pack 5 3"] { expect ask("ann", line).starts_with("OK") }
+  for name in ["ann", "bob"] { _ = sign_up(name) }
+  pass_starting_coins(from: "ann", to: "bob")
+  for line in ["sweep", "pack 5 3"] { play("ann", line) }
 }
 
 const swept_again = "OK You sweep the market for 6 coins, and now have 500."
@@ -512,7 +470,7 @@ test "a wait that a step back has ended doesn't return when the clock catches up
     expect ask("ann", "sweep") == swept_again
 
     // The new sweep has a wait of its own.
-    _ = send("ann", "pack 5 4")
+    play("ann", "pack 5 4")
     wait(2s)
     expect ask("ann", "sweep").starts_with("NO The market is still clean")
   })
