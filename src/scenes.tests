@@ -1,6 +1,5 @@
-// Helpers for scenes, which are tests that run the real main on a simulated network, disk and
-// clock.
-import server/scenarios { write_bytes }
+// Helpers for scenes: tests that run the real main on a simulated network, disk and clock.
+import server/scenarios { wait, write_bytes }
 import ./main
 import ./replies
 
@@ -43,4 +42,21 @@ pub fn sign_up(name: Str) -> Text {
 pub fn pass_starting_coins(from: Str, to: Str) {
   for line in ["pack 5 2", "offer 5 2 3000"] { play(to, line) }
   play(from, "buy 5 2 3000")
+}
+
+// Ann joins and wins carts 1 to `last`. This returns the line that signs her in again.
+pub fn ann_wins_carts(last: Int) -> Text {
+  login = sign_up("ann")
+
+  // Even two wagons can cost more than she starts with.
+  _ = sign_up("bob")
+  pass_starting_coins(from: "bob", to: "ann")
+  for id in 1..=last {
+    cart_and_reserve = rows("ann", "market", ["CART", "RESERVE"])[0]
+    expect cart_and_reserve.starts_with("{id} ")
+    play("ann", "bid {cart_and_reserve}")
+    wait(46s)
+  }
+
+  login
 }
