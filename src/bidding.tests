@@ -51,6 +51,19 @@ test "bids can't change once the time is up" {
   expect game.say("ann", "retract 1") == "NO That cart isn't on sale."
 }
 
+test "a cart whose time is up can be packed until it's sent off, and the clue lasts" {
+  var game = new_game([(20, 79, 61)])
+  game.play("ann", "bid 1 198")
+  game.now += 1m
+  expect game.say("bob", "bid 1 300") == "NO That cart isn't on sale."
+  expect game.say("bob", "pack 1 12")
+    .ends_with("OK For 24 coins, the packer whispers: boxes of 12 leave 1.")
+
+  expect game.wait(0s) == "* Cart 1 goes to ann for 198 coins.\n"
+  expect game.say("bob", "pack 1 5") == "NO That cart isn't yours."
+  expect game.say("bob", "notebook 1").contains("  5 possible totals: 25 37 49 61 73\n")
+}
+
 test "a trader with fifty carts can't bid" {
   var game = new_game(List.filled_by(50, _ => (1, 1, 1)))
   for id in 1..=50 { game.play("ann", "bid {id} 4") }

@@ -1,6 +1,6 @@
 // Scenes of joining and signing in.
 import server/scenarios { power_loss, start, write_bytes }
-import ./scenes { ask, sign_up, with_server }
+import ./scenes { ask, send, sign_up, with_server }
 
 with scenarios
 
@@ -34,5 +34,20 @@ test "a stranger's line that isn't a command closes the connection" {
   with_server(() => {
     expect write_bytes("stranger", "HELLO\njoin ann\n", 1s).is_closed()
     expect ask("ann", "join ann").starts_with("OK")
+  })
+}
+
+test "a stranger who asks for help or mistypes `join` is told how to enter, and still can" {
+  how_to_enter = "Type `join NAME` if you're new here, or `login NAME KEY` if you're back."
+  with_server(() => {
+    expect ask("ann", "") == "OK {how_to_enter}"  // the greeting
+    expect send("ann", "help") == "OK {how_to_enter}\n"
+    for line in ["join", "join a b"] { expect send("ann", line) == "NO {how_to_enter}\n" }
+
+    expect send("ann", "") == ""
+
+    // A new connection would be greeted first.
+    welcome = send("ann", "join ann")
+    expect welcome.starts_with("Keep this line") and welcome.contains("\nOK Welcome, ann.")
   })
 }

@@ -44,3 +44,16 @@ test "of all the ways to put commas in a price, only the market's is read" (coin
     expect price(word) == if is_right { coins } else { none }
   }
 }
+
+test "a line with several mistakes is refused for its words before the market is asked" {
+  var game = new_game(List.filled(5, (28, 69, 53)))
+  for (line, reply) in [
+    ("buy 99 13 0", "NO Boxes hold 2 to 12 eggs."),
+    ("buy 99 2 0", "NO A price is 1 to 1,000,000 coins."),
+    ("buy 99 2 1", "NO There's no such cart. It may have left."),
+    ("deliver x zoo", "NO Write it as `deliver CART CATERER`."),
+    ("deliver 1 zoo", "NO No such caterer has an order open. Try `orders`."),
+  ] {
+    expect game.say("ann", line) == reply
+  }
+}

@@ -60,6 +60,19 @@ test "the best traders are those who have filled trays with the most eggs" {
   expect game.say("cy", "top") == "TRADER  EGGS IN FULL TRAYS\nbob     60\nann     24\nOK"
 }
 
+test "only the ten best traders are listed" {
+  var game = new_game([])
+  for n in 1..=11 {
+    join(edit game.state, Name("t{n}"), "key")
+    add_score(edit game.state, Name("t{n}"), 120 * n)
+  }
+
+  expect game.rows("ann", "top") == [
+    "t11 1,320", "t10 1,200", "t9 1,080", "t8 960", "t7 840", "t6 720", "t5 600", "t4 480",
+    "t3 360", "t2 240",
+  ]
+}
+
 test "the market has room for a hundred thousand traders, and no more" {
   var state = State.new()
   for n in 1..100_000 {
