@@ -4,73 +4,10 @@ import math
 import os
 import re
 import socket
-import subprocess
 import time
 from concurrent.futures import ThreadPoolExecutor
 
-PORT = int(os.environ["PORT"])
-BOXES = range(2, 13)
-
-
-def start(data, pace):
-    flags = ["--listen", f"127.0.0.1:{PORT}", "--data", data, "--pace", str(pace)]
-    server = subprocess.Popen([os.environ["PROGRAM"], *flags], stdout=subprocess.PIPE)
-    assert server.stdout.readline().startswith(b"listening")
-    return server
-
-
-def crash(server):
-    server.kill()
-    server.wait()
-
-
-class Trader:
-    def __init__(self, first_line):
-        self.file = socket.create_connection(("127.0.0.1", PORT), timeout=60).makefile("rw")
-        self.news = []
-        self.reply()
-        self.login = self.ask(first_line)[0].partition("way back in: ")[2]
-
-    def reply(self):
-        lines = []
-        while not lines or lines[-1][:2] not in ("OK", "NO", "??"):
-            line = self.file.readline()
-            assert line, "the server closed the connection"
-            (self.news if line.startswith("* ") else lines).append(line.rstrip("\n"))
-        return lines
-
-    def attempt(self, line):
-        self.file.write(line + "\n")
-        self.file.flush()
-        return self.reply()
-
-    def ask(self, line):
-        lines = self.attempt(line)
-        assert lines[-1].startswith("OK"), (line, lines)
-        return lines
-
-    def least_time(self, line):
-        """The least of many tries, so that a busy machine makes no difference."""
-        times = []
-        for _ in range(40):
-            began = time.perf_counter()
-            self.attempt(line)
-            times.append(time.perf_counter() - began)
-        return min(times)
-
-    def market(self):
-        while len(lines := self.ask("market")) == 2:  # The first carts may not be in yet.
-            time.sleep(0.05)
-        return [row.split() for row in lines[1:-1]]
-
-    def carts(self):
-        return re.findall(r"\d+", self.ask("me")[2])
-
-    def totals(self, cart):
-        page = " ".join(self.ask(f"notebook {cart}"))
-        runs = re.search(r"possible totals?:([-\d ]+)", page)[1].split()
-        ends = [[int(end) for end in run.split("-")] for run in runs]
-        return [total for pair in ends for total in range(pair[0], pair[-1] + 1)]
+from harness import BOXES, PORT, SOLVING_BOXES, Server, Trader, rich_ann, win_carts
 
 
 def crowd(size):
@@ -78,13 +15,11 @@ def crowd(size):
         trader = Trader(f"join t{number}")
         trader.market()
         for box in BOXES:
-            trader.ask(f"pack 5 {box}")
-            trader.ask(f"offer 5 {box} {1 + number}")
+            trader.pack_and_offer(f"5 {box}", 1 + number)
         trader.ask(f"bid 5 {2000 + number % 500}")
         return trader
 
-    server = start("crowd", 3600)
-    try:
+    with Server("crowd", pace=3600) as server:
         began = time.time()
         with ThreadPoolExecutor(100) as pool:
             traders = list(pool.map(play, range(size)))
@@ -92,28 +27,24 @@ def crowd(size):
         answer = traders[0].totals(5)
         assert len(answer) == 1 and all(trader.totals(5) == answer for trader in traders)
 
-        crash(server)
-        server = start("crowd", 3600)
+        server.crash_and_restart(pace=3600)
         last = Trader(traders[-1].login)
         assert last.totals(5) == answer
-        assert last.market()[4][5:] == [str(size), str(2000 + (size - 1) % 500)]
-        server.terminate()
-        assert server.wait(20) == 0
-    finally:
-        crash(server)
+        cart = last.market()[4]
+        assert (cart["BIDS"], cart["YOURS"]) == (str(size), str(2000 + (size - 1) % 500))
+        server.process.terminate()
+        assert server.process.wait(20) == 0
 
 
 def rush(size):
     """Everyone buys 44 clues at once, and still hears the one notice that's for them."""
     clues = [f"{cart} {box}" for cart in range(2, 6) for box in BOXES]
-    server = start("rush", 3600)
-    try:
+    with Server("rush", pace=3600):
         ann = Trader("join ann")
         ann.market()
         ann.ask("pack 1 2")
         for clue in clues:
-            ann.ask(f"pack {clue}")
-            ann.ask(f"offer {clue} 1")
+            ann.pack_and_offer(clue, 1)
         buyers = [Trader(f"join t{number}") for number in range(size)]
 
         began = time.time()
@@ -126,76 +57,69 @@ def rush(size):
             buyer.ask("me")
             assert buyer.news == ["* ann offers cart 1 in boxes of 2, for 1 coin."], buyer.news
         print(f"{size} traders each bought 44 clues at once in {time.time() - began:.1f} s")
-    finally:
-        crash(server)
+
+
+def solved_count(trader, cart):
+    for box in SOLVING_BOXES:
+        trader.ask(f"pack {cart} {box}")
+    [count] = trader.totals(cart)
+    return count
+
+
+def check_blind_page(stranger, load, totals):
+    """With no clues, the totals are the load's whole range."""
+    heading = stranger.ask(f"notebook {load}")[0]
+    fewest, most = map(int, re.search(r"(\d+) to (\d+) eggs", heading).groups())
+    assert stranger.totals(load) == totals == list(range(fewest, most + 1))
+
+
+def check_blind_clues(stranger, load, count):
+    """With no clues, each clue on offer would divide the totals by its box's size."""
+    figures = [(row["TOTALS"], row["AFTER"]) for row in stranger.table(f"clues {load}")]
+    assert figures == [(str(count), str(math.ceil(count / box))) for box in BOXES]
+
+
+def time_notebook(what, carts, ann, stranger):
+    """Everyone waits while a notebook is worked out, so knowing less mustn't cost much more."""
+    solved, blind = (trader.least_time(f"notebook {carts}") for trader in (ann, stranger))
+    print(f"{what} took {solved * 1e3:.2f} ms with clues, and {blind * 1e3:.2f} without")
+    assert blind < 10 * solved
+    return blind
+
+
+def time_clues(load, stranger, notebook_time):
+    clues = stranger.least_time(f"clues {load}")
+    print(f"every clue on offer for it took {clues * 1e3:.2f} ms")
+    assert clues < 5 * notebook_time
 
 
 def largest_load():
-    server = start("load", 1)
-    try:
-        # Friends pay Ann for a clue, so that she can afford sixteen carts.
-        ann = Trader("join ann")
-        cart = ann.market()[-1][0]
-        ann.ask(f"bid {cart} 2500")
-        ann.ask(f"pack {cart} 2")
-        ann.ask(f"offer {cart} 2 3000")
-        for number in range(15):
-            Trader(f"join friend{number}").ask(f"buy {cart} 2 3000")
+    """Ann knows the counts of sixteen carts, and a stranger has the most totals to add up."""
+    with Server("load", pace=1) as server:
+        ann, stranger = rich_ann(friends=15), Trader("join stranger")
+        parts = win_carts(ann, 16)
+        eggs = sum(solved_count(ann, part) for part in parts)
 
-        while len(ann.carts()) < 16:
-            for row in ann.market():
-                if row[6] == "-":
-                    ann.attempt(f"bid {row[0]} {row[4]}")  # It may have just left.
-            time.sleep(0.5)
-
-        parts = ann.carts()[:16]
-        eggs = 0
-        for part in parts:
-            for box in (7, 9, 11):
-                ann.ask(f"pack {part} {box}")
-            [count] = ann.totals(part)
-            eggs += count
-
-        # Any trader may try the load, and one with no clues has the most totals to add up.
         tried = " ".join(parts)
         assert ann.totals(tried) == [eggs]
-        outsider = Trader("join outsider")
-        solved, unsolved = (trader.least_time(f"notebook {tried}") for trader in (ann, outsider))
-        print(f"a trial took {solved * 1e3:.2f} ms with clues, and {unsolved * 1e3:.2f} without")
-        assert unsolved < 10 * solved
-        tried_blind = outsider.totals(tried)
+        blind_totals = stranger.totals(tried)
+        time_notebook("a trial", tried, ann, stranger)
 
         load = parts[0]
         for part in parts[1:]:
-            load = re.search(r"cart (\d+)", ann.ask(f"combine {load} {part}")[-1])[1]
-
-        crash(server)
-        server = start("load", 1)
-        ann, stranger = Trader(ann.login), Trader("join stranger")
+            load = ann.combine(f"{load} {part}")
+        server.crash_and_restart(pace=1)
+        ann, stranger = Trader(ann.login), Trader(stranger.login)
         assert ann.totals(load) == [eggs]
-
-        # Everyone waits while a notebook is worked out, so knowing less mustn't cost much more.
-        solved, unsolved = (trader.least_time(f"notebook {load}") for trader in (ann, stranger))
-        print(f"a notebook took {solved * 1e3:.2f} ms with clues, and {unsolved * 1e3:.2f} without")
-        assert unsolved < 10 * solved
-
-        blind = stranger.totals(load)
-        heading = stranger.ask(f"notebook {load}")[0]
-        fewest, most = map(int, re.search(r"(\d+) to (\d+) eggs", heading).groups())
-        assert blind == tried_blind == list(range(fewest, most + 1))
+        check_blind_page(stranger, load, blind_totals)
+        notebook_time = time_notebook("a notebook", load, ann, stranger)
 
         for box in BOXES:
-            ann.ask(f"pack {load} {box}")
-            ann.ask(f"offer {load} {box} 1")
-        figures = [row.split()[5:] for row in stranger.ask(f"clues {load}")[1:-1]]
-        assert figures == [[str(len(blind)), str(math.ceil(len(blind) / box))] for box in BOXES]
-        clues = stranger.least_time(f"clues {load}")
-        print(f"every clue on offer for it took {clues * 1e3:.2f} ms")
-        assert clues < 5 * unsolved
+            ann.pack_and_offer(f"{load} {box}", 1)
+        check_blind_clues(stranger, load, len(blind_totals))
+        time_clues(load, stranger, notebook_time)
 
-        assert f"counts {eggs:,} eggs" in ann.ask(f"sell {load}")[-1]
-    finally:
-        crash(server)
+        ann.sell(load, eggs)
 
 
 def own_addresses():
@@ -207,16 +131,13 @@ def own_addresses():
             lines = connection.makefile()
             return next(line for line in lines if line.startswith(("OK Welcome", "NO")))
 
-    server = start("door", 3600)
-    try:
+    with Server("door", pace=3600):
         # A join that's refused counts too.
         for number in range(1000):
             verdict = join(f"t{number % 100}", f"127.0.0.{1 + number % 4}")
             assert verdict.startswith("OK" if number < 100 else "NO That name is taken."), verdict
         for source in ("127.0.0.1", "127.9.9.9"):
             assert join("late", source).startswith("NO Too many people"), source
-    finally:
-        crash(server)
 
 
 if __name__ == "__main__":
