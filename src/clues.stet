@@ -5,6 +5,7 @@ import ./state { State }
 import ./terms { BoxSize, CartId, coins_text, Name, Price }
 import ./traders
 import ./views
+import ./wording
 
 // A larger box tells more, so it costs more.
 fn packing_fee(box: BoxSize) -> terms.Coins { 2 * box }
@@ -17,8 +18,8 @@ pub fn pack(edit state: State, name: Name, id: CartId, box: BoxSize) -> Text {
   traders.pay_town(edit state, name, fee)
   clue = cart.pack(name, box)
   state.carts.put(id, cart)
-  "{views.possible_totals(cart, name)}OK For {coins_text(fee)}, the packer whispers: "
-    + "{views.clue_text(clue)}."
+  "{wording.possible_totals(cart, name)}OK For {coins_text(fee)}, the packer whispers: "
+    + "{wording.clue_text(clue)}."
 }
 
 // The offer stands until it's withdrawn or the cart is gone, and can be bought many times.
@@ -55,6 +56,6 @@ pub fn buy(edit state: State, name: Name, id: CartId, box: BoxSize, limit: Price
   clue = cart.copy_clue(seller, name, box) else panic("a seller holds the clue on offer")
   state.carts.put(id, cart)
   state.news.tell(seller, "{name} pays you {coins_text(price)} for cart {id} in boxes of {box}.")
-  "{views.possible_totals(cart, name)}OK For {coins_text(price)}, {seller}'s certificate says: "
-    + "{views.clue_text(clue)}."
+  "{wording.possible_totals(cart, name)}OK For {coins_text(price)}, {seller}'s certificate says: "
+    + "{wording.clue_text(clue)}."
 }

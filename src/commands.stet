@@ -11,20 +11,22 @@ import ./terms { CartId, Name }
 import ./traders
 import ./views
 import ./yard
+import ./wording
+import ./pages
 
 pub fn look(state: State, now: Moment, name: Name, query: Query) -> Text {
   // **Shown notebooks.** `notebook` and `market` show this trader's totals for each saved cart.
   claim if query is :notebook_page(id) {
     if state.carts.row(id) is some(cart) {
-      succeeds and result.contains(views.possible_totals(cart, name))
+      succeeds and result.contains(wording.possible_totals(cart, name))
     } else {
       fails
     }
   }
 
   claim if query is :notebook {
-    succeeds and every id in views.carts_of_interest(state, name) {
-      state.carts.row(id) is some(cart) and result.contains(views.possible_totals(cart, name))
+    succeeds and every id in state.carts_of_interest(name) {
+      state.carts.row(id) is some(cart) and result.contains(wording.possible_totals(cart, name))
     }
   }
 
@@ -33,7 +35,7 @@ pub fn look(state: State, now: Moment, name: Name, query: Query) -> Text {
     if ids.all_distinct(id => id)
         and (every id in ids { state.carts.row(id) is not none })
         and loads.farm_carts(state, ids) <= 16 {
-      succeeds and result.contains(views.possible_totals(loads.combined(state, ids), name))
+      succeeds and result.contains(wording.possible_totals(loads.combined(state, ids), name))
     } else {
       fails
     }
@@ -54,9 +56,9 @@ pub fn look(state: State, now: Moment, name: Name, query: Query) -> Text {
     :me => views.standing(state, name)
     :top => views.best_traders(state)
     :orders => views.orders(state, now)
-    :notebook => views.whole_notebook(state, now, name)
-    :notebook_page(id) => views.notebook_page(state, now, name, id)
-    :tried_load(ids) => views.tried_page(state, now, name, ids)
+    :notebook => pages.whole_notebook(state, now, name)
+    :notebook_page(id) => pages.notebook_page(state, now, name, id)
+    :tried_load(ids) => pages.tried_page(state, now, name, ids)
     :plan => views.plan_table(plan.rows(state, now, name))
     :clues(id) => views.clues_on_offer(state, name, id)
   }
@@ -135,7 +137,7 @@ pub fn run(edit state: State, now: Moment, name: Name, command: Command) -> Text
   // begins with the buyer's totals for it.
   claim if succeeds and command is :pack(id, box) | :buy(id, box, _) {
     state.carts.row(id) is some(cart)
-      and result.starts_with(views.possible_totals(cart, name))
+      and result.starts_with(wording.possible_totals(cart, name))
       and result.ends_with("boxes of {box} leave {cart.count() % box}.")
       and (old state).carts.row(id) is some(was)
       and cart.clues_of(name).last() is some(clue)
@@ -163,7 +165,7 @@ pub fn run(edit state: State, now: Moment, name: Name, command: Command) -> Text
       and loads.is_load_of(old state, load, ids)
       and loads.combined(old state, ids) returns tried
       and identical(load, tried)
-      and result.starts_with(views.possible_totals(load, name))
+      and result.starts_with(wording.possible_totals(load, name))
       and result.ends_with("cart {state.last_cart_id}.")
   }
 

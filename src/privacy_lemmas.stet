@@ -1,6 +1,8 @@
 // Steps toward the proofs in privacy.stet. Each says that one value is the same in both markets.
 part of privacy
 
+import ./pages
+
 proof fn same_auction(a: State, b: State, name: Name, id: CartId) {
   require markets_alike(a, b, name)
   claim match (a.auctions.row(id), b.auctions.row(id)) {
@@ -25,7 +27,7 @@ proof fn same_totals(a: Cart, b: Cart, name: Name) {
 
 proof fn same_clue_lines(a: Cart, b: Cart, name: Name) {
   require carts_alike(a, b, name)
-  claim views.clue_lines(a, name) == views.clue_lines(b, name)
+  claim pages.clue_lines(a, name) == pages.clue_lines(b, name)
 
   if a.origin is :combined(a1, a2) and b.origin is :combined(b1, b2) {
     same_clue_lines(a1, b1, name)
@@ -77,12 +79,12 @@ proof fn same_stakes(a: State, b: State, name: Name) {
 
 proof fn same_carts_of_interest(a: State, b: State, name: Name) {
   require markets_alike(a, b, name)
-  claim views.carts_of_interest(a, name) == views.carts_of_interest(b, name)
+  claim a.carts_of_interest(name) == b.carts_of_interest(name)
 }
 
 proof fn same_page(a: State, b: State, now: Moment, name: Name, in_a: Cart, in_b: Cart) {
   require markets_alike(a, b, name), carts_alike(in_a, in_b, name)
-  claim views.page(a, now, name, in_a) == views.page(b, now, name, in_b)
+  claim pages.page(a, now, name, in_a) == pages.page(b, now, name, in_b)
 
   same_totals(in_a, in_b, name)
   same_clue_lines(in_a, in_b, name)
@@ -92,7 +94,7 @@ proof fn same_pages(a: State, b: State, now: Moment, name: Name) {
   require markets_alike(a, b, name)
   claim every id: CartId {
     if a.carts.row(id) is some(in_a) and b.carts.row(id) is some(in_b) {
-      views.page(a, now, name, in_a) == views.page(b, now, name, in_b)
+      pages.page(a, now, name, in_a) == pages.page(b, now, name, in_b)
     }
   } by {
     if a.carts.row(id) is some(in_a) and b.carts.row(id) is some(in_b) {
@@ -103,8 +105,8 @@ proof fn same_pages(a: State, b: State, now: Moment, name: Name) {
 
 proof fn same_notebook(a: State, b: State, now: Moment, name: Name) {
   require markets_alike(a, b, name)
-  claim if views.whole_notebook(a, now, name) returns x
-      and views.whole_notebook(b, now, name) returns y {
+  claim if pages.whole_notebook(a, now, name) returns x
+      and pages.whole_notebook(b, now, name) returns y {
     x == y
   }
 
@@ -187,7 +189,7 @@ proof fn same_combined(a: State, b: State, name: Name, ids: CartIds) {
   claim if loads.combined(a, ids) returns in_a and loads.combined(b, ids) returns in_b {
     carts_alike(in_a, in_b, name)
       and notebook.totals(in_a, name) == notebook.totals(in_b, name)
-      and views.clue_lines(in_a, name) == views.clue_lines(in_b, name)
+      and pages.clue_lines(in_a, name) == pages.clue_lines(in_b, name)
   }
 
   if loads.combined(a, ids) returns in_a and loads.combined(b, ids) returns in_b {

@@ -134,6 +134,15 @@ pub fn State.carts_of(self, name: Name) -> List<CartId> {
   @owners.all_with_key(it => it.name, name).keys()
 }
 
+// Returns the carts on sale, and then this trader's own.
+pub fn State.carts_of_interest(self, name: Name) -> List<CartId> {
+  claim every id: CartId {
+    result.has(id) == (@auctions.row(id) is not none or @owners.row(id)?.name == name)
+  }
+
+  @auctions.all().keys() + @carts_of(name)
+}
+
 pub fn State.held_for_bids(self, name: Name) -> Int {
   claim result == @auctions.entries().map(((_, auction)) => auction.bid_of(name) else 0).sum()
 

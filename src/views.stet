@@ -3,16 +3,14 @@ import unicode
 import ./auction { Auction }
 import ./cart { Cart, Clue }
 import ./caterers
-import ./loads
 import ./notebook
 import ./plan
 import ./refusal { Refusal }
 import ./stall { Stall }
-import ./state { Order, State }
-import ./terms { BoxSize, CartId, CartIds, coins_text, ids_text, Name }
+import ./state { State }
+import ./terms { BoxSize, CartId, coins_text, ids_text, Name }
 import ./traders
 
-const line_width = 80
 const traders_ranked = 10
 const market_heading: List<Text> = ["CART", "EGGS", "LEAVES", "TOTALS", "RESERVE", "BIDS", "YOURS"]
 
@@ -90,18 +88,10 @@ pub fn best_traders(state: State) -> Text {
   "{unicode.format_table(rows, [])}OK"
 }
 
-pub fn carts_of_interest(state: State, name: Name) -> List<CartId> {
-  claim every id: CartId {
-    result.has(id) == (state.auctions.row(id) is not none or state.owners.row(id)?.name == name)
-  }
-
-  state.auctions.all().keys() + state.carts_of(name)
-}
-
 // Lists the best offer for each clue, about one cart or about all that concern this trader.
 pub fn clues_on_offer(state: State, name: Name, only: CartId?) -> Text {
   if only is some(id) and not state.carts.has(id) { fail Refusal.no_such_cart }
-  ids: List<CartId> = if only is some(id) { [id] } else { carts_of_interest(state, name) }
+  ids: List<CartId> = if only is some(id) { [id] } else { state.carts_of_interest(name) }
   best_offers(state, name, ids)
 }
 
@@ -174,106 +164,3 @@ pub fn plan_table(planned: [plan.Row]) -> Text {
 
   "{unicode.format_table(rows, [])}OK"
 }
-
-// ## The notebook
-
-pub fn whole_notebook(state: State, now: Moment, name: Name) -> Text {
-  pages = carts_of_interest(state, name).map(id => page(state, now, name, state.cart(id)))
-  "{pages.join("")}OK"
-}
-
-pub fn notebook_page(state: State, now: Moment, name: Name, id: CartId) -> Text {
-  cart = state.carts.get(id) else fail Refusal.no_such_cart
-  "{page(state, now, name, cart)}OK"
-}
-
-pub fn tried_page(state: State, now: Moment, name: Name, ids: CartIds) -> Text {
-  loads.refuse_repeats(ids)
-  load = loads.combined(state, ids)
-  heading = "Carts {ids_text(ids)} together, {load.fewest} to {load.most} eggs"
-  "{heading}\n{page_body(state, now, name, load)}OK"
-}
-
-pub fn page(state: State, now: Moment, name: Name, cart: Cart) -> Text {
-  claim result.contains(possible_totals(cart, name))
-
-  place = match state.owners.get(cart.id) {
-    none => "on sale"
-    some(owner) => if owner.name == name { "yours" } else { "{owner.name}'s" }
-  }
-
-  var heading = "Cart {cart.id}, {cart.fewest} to {cart.most} eggs, {place}"
-  if cart.origin is :combined(first, second) { heading.add(", made of {first.id} and {second.id}") }
-  "{heading}\n{page_body(state, now, name, cart)}"
-}
-
-pub fn page_body(state: State, now: Moment, name: Name, cart: Cart) -> Text {
-  totals = notebook.totals(cart, name)
-  chances = chances_line(totals, state.open_orders(now))
-  "{clue_lines(cart, name)}{totals_lines(totals)}{chances}"
-}
-
-// Says how many of the possible totals would fill each caterer's trays.
-fn chances_line(totals: [Int], open: [Order]) -> Text {
-  var chances = List<Text>()
-  for order in open {
-    count = totals.count(total => order.caterer.is_filled_by(total))
-    if count == 0 { continue }
-    how_often = if count == totals.size { "for sure" } else { "{count} of {totals.size}" }
-    chances.push("{order.caterer.name} {how_often}")
-  }
-
-  if chances.is_empty() { "" } else { "  fills trays: {chances.join(", ")}\n" }
-}
-
-pub fn clue_text(clue: Clue) -> Text { "boxes of {clue.box} leave {clue.left_over}" }
-
-pub fn clue_lines(cart: Cart, name: Name) -> Text {
-  clues = cart.clues_of(name)
-  about_parts = match cart.origin {
-    :farm => ""
-    :combined(first, second) => clue_lines(first, name) + clue_lines(second, name)
-  }
-
-  if clues.is_empty() { return about_parts }
-  "{about_parts}  cart {cart.id}: {clues.map(clue => clue_text(clue)).join(", ")}\n"
-}
-
-pub fn possible_totals(cart: Cart, name: Name) -> Text {
-  claim result == totals_lines(notebook.totals(cart, name))
-
-  totals_lines(notebook.totals(cart, name))
-}
-
-fn totals_lines(totals: [Int]) -> Text {
-  var text = "", line = "  {totals.size.with_noun("possible total", "possible totals")}:"
-  for (first, last) in runs(totals) {
-    run = if first == last { "{first}" } else { "{first}-{last}" }
-    if line.size + 1 + run.size > line_width { text.add("{replace(edit line, "   ")}\n") }
-    line.add(" {run}")
-  }
-
-  "{text}{line}\n"
-}
-
-// Returns the first and last of each unbroken run of numbers, to be written as in 20-79.
-fn runs(numbers: [Int]) -> List<(Int, Int)> {
-  claim every n: Int {
-    numbers.has(n) == any run in result { run.0 <= n <= run.1 }
-  }
-
-  var found = List<(Int, Int)>()
-  for number in numbers {
-    invariant every run in found { run.0 <= run.1 }
-
-    if found.last() is some((first, last)) and last + 1 == number {
-      found[found.size - 1] = (first, number)
-    } else {
-      found.push((number, number))
-    }
-  }
-
-  found
-}
-
-expect runs([1, 3, 4, 5, 7, 9, 10]) == [(1, 1), (3, 5), (7, 7), (9, 10)]

@@ -1,7 +1,5 @@
-import random
 import ./caterers { Caterer }
 import ./fixtures { new_game }
-import ./replies { listed_totals }
 
 const readme: [u8] = embed "../README.md"
 
@@ -17,16 +15,4 @@ test "the sample game goes as README.md says" {
     shown = if line == "wait" { game.wait(1m) } else { "{line}\n{game.say("ann", line)}" }
     expect readme.contains(shown.lines().map(each => "    {each}\n").join(""))
   }
-}
-
-test "the totals that are written read back exactly, on lines that fit" (seed: u32, percent: u8) {
-  var rng = random.new(seed), totals = List<Int>()
-  for total in 1..=1_200 {
-    if rng.below(100) < percent { totals.push(total) }
-  }
-
-  text = totals_lines(totals)
-  expect listed_totals(text) == totals
-  expect text.starts_with("  {totals.size.with_commas()} possible total")
-  expect text.lines().all(line => line.starts_with("  ") and line.size <= 80)
 }

@@ -9,6 +9,7 @@ import ./state { Owner, State }
 import ./terms { BoxSize, CartId, CartIds, coins_text, eggs_text, Name }
 import ./traders
 import ./views
+import ./wording
 
 fn owns(state: State, name: Name, id: CartId) -> Bool { state.owners.get(id)?.name == name }
 
@@ -34,7 +35,7 @@ pub fn combine(edit state: State, name: Name, ids: CartIds) -> Text {
   remove_carts(edit state, ids)
   state.carts.insert(load.id, load)
   state.owners.insert(load.id, Owner { name })
-  "{views.possible_totals(load, name)}OK They're now cart {load.id}."
+  "{wording.possible_totals(load, name)}OK They're now cart {load.id}."
 }
 
 fn announce_steps(edit news: News, name: Name, ids: CartIds, last_id: CartId) {
