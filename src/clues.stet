@@ -4,7 +4,6 @@ import ./stall { Offer, Stall }
 import ./state { State }
 import ./terms { BoxSize, CartId, coins_text, Name, Price }
 import ./traders
-import ./views
 import ./wording
 
 // A larger box tells more, so it costs more.

@@ -1,18 +1,19 @@
 // Carries out a signed-in trader's requests, and returns the replies. Nothing here waits.
 import unicode
 import ./bidding
+import ./clue_table
 import ./clues
 import ./ledger
+import ./listings
 import ./loads
+import ./pages
 import ./plan
 import ./protocol { Command, Query }
 import ./state { State }
 import ./terms { CartId, Name }
 import ./traders
-import ./views
-import ./yard
 import ./wording
-import ./pages
+import ./yard
 
 pub fn look(state: State, now: Moment, name: Name, query: Query) -> Text {
   // **Shown notebooks.** `notebook` and `market` show this trader's totals for each saved cart.
@@ -43,24 +44,25 @@ pub fn look(state: State, now: Moment, name: Name, query: Query) -> Text {
 
   // **Shown plans.** The table is of this trader's rows, which plan_claims.stet is about.
   claim if query is :plan {
-    succeeds and result == views.plan_table(plan.rows(state, now, name))
+    succeeds and result == listings.plan_table(plan.rows(state, now, name))
   }
 
   claim if query is :market {
-    succeeds and result.starts_with(unicode.format_table(views.market_rows(state, now, name), []))
+    succeeds
+      and result.starts_with(unicode.format_table(listings.market_rows(state, now, name), []))
   }
 
   match query {
     :help => protocol.help()
-    :market => views.market(state, now, name)
-    :me => views.standing(state, name)
-    :top => views.best_traders(state)
-    :orders => views.orders(state, now)
+    :market => listings.market(state, now, name)
+    :me => listings.standing(state, name)
+    :top => listings.best_traders(state)
+    :orders => listings.orders(state, now)
     :notebook => pages.whole_notebook(state, now, name)
     :notebook_page(id) => pages.notebook_page(state, now, name, id)
     :tried_load(ids) => pages.tried_page(state, now, name, ids)
-    :plan => views.plan_table(plan.rows(state, now, name))
-    :clues(id) => views.clues_on_offer(state, name, id)
+    :plan => listings.plan_table(plan.rows(state, now, name))
+    :clues(id) => clue_table.reply(state, name, id)
   }
 }
 

@@ -6,17 +6,19 @@ part privacy_lemmas
 import ./auction { Auction }
 import ./bidding
 import ./cart { Cart, Clue }
+import ./clue_table
 import ./commands
 import ./day
 import ./ledger { eggs_in }
+import ./listings
 import ./loads
 import ./notebook
+import ./pages
 import ./plan
 import ./protocol { Command, Query }
 import ./refusal { Refusal }
 import ./state { State }
 import ./terms { CartId, CartIds, Name }
-import ./views
 
 // True if two carts differ only in their counts and in other traders' clues.
 spec fn carts_alike(a: Cart, b: Cart, name: Name) -> Bool {
@@ -87,7 +89,7 @@ pub proof fn looking_tells_nothing(a: State, b: State, now: Moment, name: Name, 
     :notebook_page(_) => same_pages(a, b, now, name)
     :tried_load(ids) => same_tried_page(a, b, now, name, ids)
     :plan => same_plan(a, b, now, name)
-    :clues(only) => same_offers(a, b, now, name, only)
+    :clues(only) => same_clue_table(a, b, now, name, only)
     else => {}
   }
 }

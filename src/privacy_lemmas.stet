@@ -1,8 +1,6 @@
 // Steps toward the proofs in privacy.stet. Each says that one value is the same in both markets.
 part of privacy
 
-import ./pages
-
 proof fn same_auction(a: State, b: State, name: Name, id: CartId) {
   require markets_alike(a, b, name)
   claim match (a.auctions.row(id), b.auctions.row(id)) {
@@ -42,7 +40,8 @@ proof fn same_own_bid(a: Auction, b: Auction, name: Name) {
 
 proof fn same_market_rows(a: State, b: State, now: Moment, name: Name) {
   require markets_alike(a, b, name)
-  claim if views.market_rows(a, now, name) returns x and views.market_rows(b, now, name) returns y {
+  claim if listings.market_rows(a, now, name) returns x
+      and listings.market_rows(b, now, name) returns y {
     x == y
   }
 
@@ -114,31 +113,17 @@ proof fn same_notebook(a: State, b: State, now: Moment, name: Name) {
   same_pages(a, b, now, name)
 }
 
-proof fn same_offer_rows(a: State, b: State, name: Name, id: CartId) {
+proof fn same_clue_rows(a: State, b: State, name: Name, id: CartId) {
   require markets_alike(a, b, name)
-  claim if views.offer_rows(a, name, id) returns x and views.offer_rows(b, name, id) returns y {
+  claim if clue_table.rows_for_cart(a, name, id) returns x
+      and clue_table.rows_for_cart(b, name, id) returns y {
     x == y
   }
 
   all_same_totals(a, b, name)
 }
 
-proof fn same_best_offers(a: State, b: State, name: Name, ids: [CartId]) {
-  require markets_alike(a, b, name)
-  claim if views.best_offers(a, name, ids) returns x and views.best_offers(b, name, ids) returns y {
-    x == y
-  }
-
-  prove every id: CartId {
-    if views.offer_rows(a, name, id) returns x and views.offer_rows(b, name, id) returns y {
-      x == y
-    }
-  } by {
-    same_offer_rows(a, b, name, id)
-  }
-}
-
-proof fn same_offers(a: State, b: State, now: Moment, name: Name, only: CartId?) {
+proof fn same_clue_table(a: State, b: State, now: Moment, name: Name, only: CartId?) {
   require markets_alike(a, b, name)
   claim if answer(a, now, name, :clues(only)) returns in_a
       and answer(b, now, name, :clues(only)) returns in_b {
@@ -146,7 +131,14 @@ proof fn same_offers(a: State, b: State, now: Moment, name: Name, only: CartId?)
   }
 
   same_carts_of_interest(a, b, name)
-  if only is some(id) { same_best_offers(a, b, name, [id]) }
+  prove every id: CartId {
+    if clue_table.rows_for_cart(a, name, id) returns x
+        and clue_table.rows_for_cart(b, name, id) returns y {
+      x == y
+    }
+  } by {
+    same_clue_rows(a, b, name, id)
+  }
 }
 
 proof fn same_totals_after_clue(a: Cart, b: Cart, name: Name) {

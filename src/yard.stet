@@ -8,7 +8,6 @@ import ./refusal { Refusal }
 import ./state { Owner, State }
 import ./terms { BoxSize, CartId, CartIds, coins_text, eggs_text, Name }
 import ./traders
-import ./views
 import ./wording
 
 fn owns(state: State, name: Name, id: CartId) -> Bool { state.owners.get(id)?.name == name }

@@ -1,22 +1,16 @@
-// The commands that only look.
+// The small listings: `market`, `orders`, `me`, `top` and `plan`.
 import unicode
 import ./auction { Auction }
-import ./cart { Cart, Clue }
+import ./cart { Cart }
 import ./caterers
 import ./notebook
 import ./plan
-import ./refusal { Refusal }
-import ./stall { Stall }
 import ./state { State }
-import ./terms { BoxSize, CartId, coins_text, ids_text, Name }
+import ./terms { CartId, coins_text, ids_text, Name }
 import ./traders
 
 const traders_ranked = 10
 const market_heading: List<Text> = ["CART", "EGGS", "LEAVES", "TOTALS", "RESERVE", "BIDS", "YOURS"]
-
-const clues_heading: List<Text> = [
-  "CART", "BOX", "PRICE", "SELLER", "YOUR PRICE", "TOTALS", "AFTER",
-]
 
 fn time_left(now: Moment, end: Moment) -> Text {
   seconds = max((end - now).ms().ceil_div(1_000), 0)
@@ -68,11 +62,11 @@ pub fn orders(state: State, now: Moment) -> Text {
 
 pub fn standing(state: State, name: Name) -> Text {
   trader = traders.account(state, name)
-  carts = state.carts_of(name).map(id => "{id}")
+  carts = state.carts_of(name)
   """
     Purse: {coins_text(trader.coins)}
     Set aside for bids: {coins_text(state.held_for_bids(name))}
-    Carts: {if carts.is_empty() { "none" } else { carts.join(" ") }}
+    Carts: {if carts.is_empty() { "none" } else { ids_text(carts) }}
     Eggs in full trays: {trader.score.with_commas()}
     OK
     """
@@ -86,69 +80,6 @@ pub fn best_traders(state: State) -> Text {
   for (name, trader) in best { rows.push([name, trader.score.with_commas()]) }
 
   "{unicode.format_table(rows, [])}OK"
-}
-
-// Lists the best offer for each clue, about one cart or about all that concern this trader.
-pub fn clues_on_offer(state: State, name: Name, only: CartId?) -> Text {
-  if only is some(id) and not state.carts.has(id) { fail Refusal.no_such_cart }
-  ids: List<CartId> = if only is some(id) { [id] } else { state.carts_of_interest(name) }
-  best_offers(state, name, ids)
-}
-
-pub fn best_offers(state: State, name: Name, ids: [CartId]) -> Text {
-  rows = ids.map(id => offer_rows(state, name, id)).flatten()
-  if rows.is_empty() { return "OK No clues are on offer." }
-  "{unicode.format_table([clues_heading] + rows, [])}OK"
-}
-
-pub fn offer_rows(state: State, name: Name, id: CartId) -> List<List<Text>> {
-  stalls = state.stalls.all().under(id).to_list()
-
-  // A load's totals are slow to work out, so that's done once, and only if they'll be shown.
-  if stalls.all(((_, stall)) => stall.offers.is_empty()) { return [] }
-  cart = state.cart(id)
-  (held, totals) = (cart.clues_of(name), notebook.totals(cart, name))
-  stalls.filter_map(((key, stall)) => offer_row(name, id, held, totals, key.1, stall))
-}
-
-fn offer_row(
-  name: Name,
-  id: CartId,
-  held: [Clue],
-  totals: [Int],
-  box: BoxSize,
-  stall: Stall,
-) -> List<Text>? {
-  best = try stall.cheapest()
-  [
-    "{id}",
-    "{box}",
-    "{best.price}",
-    best.seller,
-    stall.price_of(name).map(price => "{price}") else "-",
-    "{totals.size}",
-    if held.any(clue => clue.box == box) { "-" } else { "{notebook.most_left(totals, box)}" },
-  ]
-}
-
-// **Shown worth.** A row's figures are this trader's, for the saved cart and the box that it names.
-pub proof fn rows_show_worth(state: State, name: Name, id: CartId) {
-  claim if offer_rows(state, name, id) returns rows {
-    every row in rows {
-      row.first() == "{id}"
-        and state.carts.row(id) is some(cart)
-        and any box: BoxSize { shows_worth(row, cart, name, box) }
-    }
-  }
-}
-
-spec fn shows_worth(row: [Text], cart: Cart, name: Name, box: BoxSize) -> Bool {
-  totals = notebook.totals(cart, name)
-  is_held = any clue in cart.clues_of(name) { clue.box == box }
-  row.size == 7
-    and row[1] == "{box}"
-    and row[5] == "{totals.size}"
-    and row[6] == if is_held { "-" } else { "{notebook.most_left(totals, box)}" }
 }
 
 pub fn plan_table(planned: [plan.Row]) -> Text {
