@@ -19,10 +19,10 @@ const shortest_order = 2 * carts_on_sale
 const longest_order = 2 * shortest_order - 1
 
 // A cart's range starts between `smallest` and twice that.
-table Load | smallest: Int {
-  basket   | 25
-  barrow   | 70
-  wagon    | 160
+table CartSize | smallest: Int {
+  basket       | 25
+  barrow       | 70
+  wagon        | 160
 }
 
 pub fn has_work(state: State, now: Moment, pace: Duration) -> Bool {
@@ -58,7 +58,7 @@ pub fn advance(edit state: State, now: Moment, pace: Duration) {
       if (old state).auctions.row(id) is some(auction) and now < auction.closes {
         ledger.has_kept_place(old state, state, now, pace, id)
       } else {
-        ledger.has_kept_time(old state, state, now, id)
+        ledger.is_settled_if_due(old state, state, now, id)
       }
     }
   }
@@ -113,7 +113,7 @@ fn random_cart(id: CartId) -> Cart {
     and choices == result.most - result.fewest + 1
     and result.count() == result.fewest + drawn
 
-  smallest = Load.all[Random.below(Load.all.size)].smallest
+  smallest = CartSize.all[Random.below(CartSize.all.size)].smallest
   fewest = smallest + Random.below(smallest)
   most = fewest + smallest + Random.below(smallest)
   eggs = fewest + Random.below(most - fewest + 1)
@@ -135,7 +135,7 @@ pub fn close_auctions(edit state: State, now: Moment) {
         + ledger.refunds_due((old state).auctions.entries(), now, name)
   }
 
-  claim every id: CartId { ledger.has_kept_time(old state, state, now, id) }
+  claim every id: CartId { ledger.is_settled_if_due(old state, state, now, id) }
   claim state.keeps_keys_of(old state)
 
   auctions = state.auctions.all().to_list()
@@ -145,7 +145,10 @@ pub fn close_auctions(edit state: State, now: Moment) {
         == ledger.purse(old state, name) + ledger.refunds_due(auctions[..done], now, name)
     }
 
-    invariant every i in 0..done { ledger.has_kept_time(old state, state, now, auctions[i].0) }
+    invariant every i in 0..done {
+      ledger.is_settled_if_due(old state, state, now, auctions[i].0)
+    }
+
     invariant every other: CartId {
       (any i in 0..done { auctions[i].0 == other }) or ledger.is_untouched(old state, state, other)
     }

@@ -10,7 +10,7 @@ proof fn place_is_position(state: State, now: Moment, at: Int) {
 
 // Settling the auctions whose time is up changes no cart's place.
 proof fn settling_keeps_places(before: State, after: State, now: Moment) {
-  require every id: CartId { ledger.has_kept_time(before, after, now, id) }
+  require every id: CartId { ledger.is_settled_if_due(before, after, now, id) }
   claim every id: CartId {
     ledger.place_in_line(after, now, id) == ledger.place_in_line(before, now, id)
   } by {

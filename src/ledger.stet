@@ -166,7 +166,7 @@ pub spec fn has_kept_place(
 
 // True if the cart's auction has been settled if its time is up, and else nothing has happened to
 // it.
-pub spec fn has_kept_time(before: State, after: State, now: Moment, id: CartId) -> Bool {
+pub spec fn is_settled_if_due(before: State, after: State, now: Moment, id: CartId) -> Bool {
   if before.auctions.row(id) is some(auction) and now >= auction.closes {
     is_settled(before, after, id, auction)
   } else {

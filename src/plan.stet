@@ -24,8 +24,15 @@ pub data Load { carts: List<CartId>, eggs: Int, reserves: Int, gain: Int }
 pub data Row { caterer: Caterer, when: When, load: Load }
 
 // All that a plan may know about a cart. One that the trader owns has no `sale`.
-pub data Entry { id: CartId, farm_carts: FarmCarts, least: Eggs, totals: List<Int>, sale: Sale? }
-pub data Sale { closes: Moment, reserve: Price, own_bid: Coins }
+pub data Entry {
+  id: CartId,
+  farm_carts: FarmCarts,
+  least: Eggs,
+  totals: List<Int>,
+  sale: SaleTerms?,
+}
+
+pub data SaleTerms { closes: Moment, reserve: Price, own_bid: Coins }
 
 // All that a plan may know about the market. `on_sale` has just the carts that the trader may bid
 // on.
@@ -52,7 +59,11 @@ pub fn entry(state: State, name: Name, id: CartId) -> Entry {
   cart = state.cart(id)
   proof least_is_least(state, name, id, cart)
   sale = state.auctions.get(id).map(auction => {
-    Sale { closes: auction.closes, reserve: auction.reserve, own_bid: auction.bid_of(name) else 0 }
+    SaleTerms {
+      closes: auction.closes,
+      reserve: auction.reserve,
+      own_bid: auction.bid_of(name) else 0,
+    }
   })
 
   totals = notebook.totals(cart, name)
@@ -74,11 +85,11 @@ fn best_rows(caterer: Caterer, own: Knapsack, on_sale: [Part], purse: Coins) -> 
   claim every ids: [CartId] { is_matched(result, own, on_sale, purse, ids) }
 
   // If no load of the trader's own is sure, this one is empty, and gains 0.
-  now = best_with(own, []) else panic("no carts leave no eggs over")
+  own_load = best_with(own, []) else panic("no carts leave no eggs over")
   var rows = List<Row>()
-  if not now.carts.is_empty() { rows.push(Row { caterer, when: :now, load: now }) }
-  if best_later(own, on_sale, purse) is some(later) and later.gain > now.gain {
-    rows.push(Row { caterer, when: :later, load: later })
+  if not own_load.carts.is_empty() { rows.push(Row { caterer, when: :now, load: own_load }) }
+  if best_later(own, on_sale, purse) is some(later_load) and later_load.gain > own_load.gain {
+    rows.push(Row { caterer, when: :later, load: later_load })
   }
 
   rows

@@ -125,7 +125,8 @@ pub proof fn acting_tells_no_more(a: State, b: State, now: Moment, name: Name, c
     :combine(ids) => same_load(a, b, now, name, ids)
     :bid(..) | :retract(_) => same_bidding(a, b, now, name, command)
     :sell(_) | :deliver(..) => same_sale(a, b, now, name, command)
-    :offer(..) | :withdraw(..) | :sweep => same_errand(a, b, now, name, command)
+    :offer(..) | :withdraw(..) => same_offering(a, b, now, name, command)
+    :sweep => same_sweep(a, b, now, name)
   }
 }
 

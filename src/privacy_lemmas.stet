@@ -265,9 +265,16 @@ proof fn same_sale(a: State, b: State, now: Moment, name: Name, command: Command
   }
 }
 
-proof fn same_errand(a: State, b: State, now: Moment, name: Name, command: Command) {
-  require markets_alike(a, b, name), command is :offer(..) | :withdraw(..) | :sweep
+proof fn same_offering(a: State, b: State, now: Moment, name: Name, command: Command) {
+  require markets_alike(a, b, name), command is :offer(..) | :withdraw(..)
   claim if reply(a, now, name, command) returns in_a and reply(b, now, name, command) returns in_b {
+    in_a == in_b
+  }
+}
+
+proof fn same_sweep(a: State, b: State, now: Moment, name: Name) {
+  require markets_alike(a, b, name)
+  claim if reply(a, now, name, :sweep) returns in_a and reply(b, now, name, :sweep) returns in_b {
     in_a == in_b
   }
 
