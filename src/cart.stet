@@ -61,23 +61,23 @@ pub fn Cart.clue_of(self, name: Name, box: BoxSize) -> Clue? {
   @clues_of(name).first_where(clue => clue.box == box)
 }
 
+spec fn Cart.is_same_but_for_clues(self, other: Cart) -> Bool {
+  @id == other.id
+    and @count() == other.count()
+    and @fewest == other.fewest
+    and @most == other.most
+    and identical(@origin, other.origin)
+}
+
 // True if this is the same cart at a later time, when traders may hold more clues about it.
 pub spec fn Cart.continues(self, before: Cart) -> Bool {
-  @id == before.id
-    and @count() == before.count()
-    and @fewest == before.fewest
-    and @most == before.most
-    and identical(@origin, before.origin)
+  @is_same_but_for_clues(before)
     and every name: Name { before.clues_of(name).is_prefix_of(@clues_of(name)) }
 }
 
 // True if the cart is as it was, except that this one trader has gained this one clue.
 pub spec fn Cart.only_told(self, before: Cart, name: Name, clue: Clue) -> Bool {
-  @id == before.id
-    and @count() == before.count()
-    and @fewest == before.fewest
-    and @most == before.most
-    and identical(@origin, before.origin)
+  @is_same_but_for_clues(before)
     and @clues_of(name) == before.clues_of(name) + [clue]
     and every other: Name {
       if other != name { @clues_of(other) == before.clues_of(other) }

@@ -157,7 +157,8 @@ pub proof fn knowledge_is_carried_forward(
   }
 }
 
-// True if two carts differ only in their counts and in other traders' clues.
+// True if two carts agree on all that a notebook works from: the ranges, and this trader's clues,
+// for each cart and for its parts.
 pub spec fn look_alike(a: Cart, b: Cart, name: Name) -> Bool {
   a.fewest == b.fewest
     and a.most == b.most

@@ -22,18 +22,15 @@ import ./terms { CartId, CartIds, Name }
 
 // True if two carts differ only in their counts and in other traders' clues.
 spec fn carts_alike(a: Cart, b: Cart, name: Name) -> Bool {
-  claim if result { notebook.look_alike(a, b, name) }
+  notebook.look_alike(a, b, name) and labeled_alike(a, b)
+}
 
+// True if two carts, and their parts, agree on the public facts that totals don't depend on.
+spec fn labeled_alike(a: Cart, b: Cart) -> Bool {
   a.id == b.id
-    and a.fewest == b.fewest
-    and a.most == b.most
     and a.farm_carts == b.farm_carts
-    and a.clues_of(name) == b.clues_of(name)
-    and match (a.origin, b.origin) {
-      (:farm, :farm) => true
-      (:combined(a1, a2), :combined(b1, b2)) =>
-        carts_alike(a1, b1, name) and carts_alike(a2, b2, name)
-      else => false
+    and if a.origin is :combined(a1, a2) and b.origin is :combined(b1, b2) {
+      labeled_alike(a1, b1) and labeled_alike(a2, b2)
     }
 }
 
