@@ -69,92 +69,37 @@ pub fn look(state: State, now: Moment, name: Name, query: Query) -> Text {
 // The State is a draft, which is dropped if the command is refused. So a command doesn't have to
 // undo its earlier edits.
 pub fn run(edit state: State, now: Moment, name: Name, command: Command) -> Text {
-  // **Payments.** Every purse, bid and offer changes just as the command says.
-  claim if succeeds {
-    every trader: Name {
-      ledger.purse(state, trader)
-        == ledger.purse(old state, trader) + ledger.gain(old state, name, command, trader)
-    }
-  }
-
-  claim if succeeds {
-    every id: CartId {
-      ledger.bids_on(state, id) == ledger.bids_after(old state, name, command, id)
-    }
-  }
-
-  claim if succeeds and (old state).is_valid() {
-    ledger.has_right_offers(old state, state, name, command)
-  }
-
-  // **Terms of sale.** No command moves an auction's end or its reserve.
-  claim if succeeds {
-    every id: CartId {
-      state.auctions.row(id)?.closes == (old state).auctions.row(id)?.closes
-        and state.auctions.row(id)?.reserve == (old state).auctions.row(id)?.reserve
-    }
-  }
-
   // **Fair play.** Nobody acts after a deadline, packs a rival's cart, or sweeps unless ruined.
   claim if succeeds { ledger.is_fair(old state, now, name, command) }
 
-  // **Carts.** A cart is gone just when its owner gives it up, and a new one is the sender's.
-  claim if succeeds and (old state).is_valid() {
-    every id: CartId {
-      if ledger.gives_up(command, id) {
-        ledger.is_owner(old state, name, id) and state.carts.row(id) is none
-      } else if (old state).carts.row(id) is not none {
-        state.carts.row(id) is not none and state.owners.row(id) == (old state).owners.row(id)
-      } else if state.carts.row(id) is not none {
-        command is :combine(..) and ledger.is_owner(state, name, id)
-      }
-    }
-  }
+  // ## Coins and scores
 
-  // **Property.** Whatever I send, nobody else loses a coin or a cart, and I get no cart of theirs.
+  // **Payments.** Every purse and score changes just as the command says.
+  claim if succeeds { ledger.has_right_purses(old state, state, name, command) }
+  claim if succeeds { ledger.has_right_scores(old state, state, name, command) }
+
+  // **Property.** Whatever I send, nobody else loses a coin.
   claim if succeeds {
     every other: Name {
       if other != name { ledger.purse(state, other) >= ledger.purse(old state, other) }
     }
   }
 
+  // **Limits.** A clue never costs its buyer more than they agreed to.
+  claim if succeeds and command is :buy(_, _, limit) {
+    ledger.purse(state, name) >= ledger.purse(old state, name) - limit
+  }
+
+  // ## Carts
+
+  // **Terms of sale.** Bids change just as the command says, and no end or reserve moves.
+  claim if succeeds { ledger.has_right_bids(old state, state, name, command) }
+  claim if succeeds { ledger.has_same_sale_terms(old state, state) }
+
+  // **Carts.** A cart is gone just when its owner gives it up, and a new one is the sender's. So
+  // whatever I send, nobody else loses a cart, and I get none of theirs.
   claim if succeeds and (old state).is_valid() {
-    every id: CartId {
-      if (old state).carts.row(id) is not none and not ledger.is_owner(old state, name, id) {
-        state.carts.row(id) is not none and state.owners.row(id) == (old state).owners.row(id)
-      }
-    }
-  }
-
-  // **Scores.** Only the eggs of a load that fills its trays are scored, and for their owner.
-  claim if succeeds {
-    every trader: Name {
-      ledger.score(state, trader)
-        == ledger.score(old state, trader)
-          + if trader == name { ledger.points(old state, command) } else { 0 }
-    }
-  }
-
-  // **Shown clues.** A clue that's paid for is the true remainder of the saved cart, and the reply
-  // begins with the buyer's totals for it.
-  claim if succeeds and command is :pack(id, box) | :buy(id, box, _) {
-    state.carts.row(id) is some(cart)
-      and result.starts_with(wording.possible_totals(cart, name))
-      and result.ends_with("boxes of {box} leave {cart.count() % box}.")
-      and (old state).carts.row(id) is some(was)
-      and cart.clues_of(name).last() is some(clue)
-      and clue.box == box
-      and cart.only_told(was, name, clue)
-  }
-
-  // No other cart gains a clue, for anyone.
-  claim if succeeds and (old state).is_valid() {
-    every id: CartId {
-      spec is_paid_for = command is :pack(cart, _) | :buy(cart, _, _) and cart == id
-      if (old state).carts.row(id) is some(was) and state.carts.row(id) is some(kept) {
-        is_paid_for or identical(kept, was)
-      }
-    }
+    ledger.has_right_carts(old state, state, name, command)
   }
 
   // **Shown loads.** The new cart is made of the ones that were named, and is the very load
@@ -171,9 +116,28 @@ pub fn run(edit state: State, now: Moment, name: Name, command: Command) -> Text
       and result.ends_with("cart {state.last_cart_id}.")
   }
 
-  // **Limits.** A clue never costs its buyer more than they agreed to.
-  claim if succeeds and command is :buy(_, _, limit) {
-    ledger.purse(state, name) >= ledger.purse(old state, name) - limit
+  // ## Clues
+
+  // **Shown clues.** A clue that's paid for is the true remainder of the saved cart, and the reply
+  // begins with the buyer's totals for it.
+  claim if succeeds and command is :pack(id, box) | :buy(id, box, _) {
+    state.carts.row(id) is some(cart)
+      and result.starts_with(wording.possible_totals(cart, name))
+      and result.ends_with("boxes of {box} leave {cart.count() % box}.")
+      and (old state).carts.row(id) is some(was)
+      and cart.clues_of(name).last() is some(clue)
+      and clue.box == box
+      and cart.only_told(was, name, clue)
+  }
+
+  // No other cart gains a clue, for anyone.
+  claim if succeeds and (old state).is_valid() {
+    ledger.has_no_unpaid_clues(old state, state, command)
+  }
+
+  // **Offers.** Every offer changes just as the command says.
+  claim if succeeds and (old state).is_valid() {
+    ledger.has_right_offers(old state, state, name, command)
   }
 
   match command {

@@ -44,8 +44,10 @@ pub spec fn is_fair(state: State, now: Moment, sender: Name, command: Command) -
   }
 }
 
+// ## Coins and scores
+
 // What a trader's purse gains when `sender`'s command is accepted.
-pub spec fn gain(state: State, sender: Name, command: Command, name: Name) -> Int {
+spec fn gain(state: State, sender: Name, command: Command, name: Name) -> Int {
   if command is :buy(id, box, limit) {
     stall = state.stalls.row((id, box)) else return 0
     offer = stall.cheapest(limit) else return 0
@@ -66,14 +68,30 @@ pub spec fn gain(state: State, sender: Name, command: Command, name: Name) -> In
   }
 }
 
-// What the sender's score gains when their command is accepted.
-pub spec fn points(state: State, command: Command) -> Int {
+pub spec fn has_right_purses(before: State, after: State, sender: Name, command: Command) -> Bool {
+  every name: Name {
+    purse(after, name) == purse(before, name) + gain(before, sender, command, name)
+  }
+}
+
+// What the sender's score gains when their command is accepted: the eggs of a load that fills its
+// trays.
+spec fn points(state: State, command: Command) -> Int {
   :deliver(id, caterer) = command else return 0
   if eggs_in(state, id) % caterer.tray == 0 { eggs_in(state, id) } else { 0 }
 }
 
+pub spec fn has_right_scores(before: State, after: State, sender: Name, command: Command) -> Bool {
+  every name: Name {
+    score(after, name)
+      == score(before, name) + if name == sender { points(before, command) } else { 0 }
+  }
+}
+
+// ## Carts
+
 // True if the command sells this cart, or tips it into another.
-pub spec fn gives_up(command: Command, id: CartId) -> Bool {
+spec fn gives_up(command: Command, id: CartId) -> Bool {
   match command {
     :sell(cart) | :deliver(cart, _) => cart == id
     :combine(ids) => ids.has(id)
@@ -81,13 +99,52 @@ pub spec fn gives_up(command: Command, id: CartId) -> Bool {
   }
 }
 
+// True if the carts that are gone are just those that the sender owned and gave up, the rest have
+// the owners that they had, and a new one is a load of the sender's.
+pub spec fn has_right_carts(before: State, after: State, sender: Name, command: Command) -> Bool {
+  every id: CartId {
+    if gives_up(command, id) {
+      is_owner(before, sender, id) and after.carts.row(id) is none
+    } else if before.carts.row(id) is not none {
+      after.carts.row(id) is not none and after.owners.row(id) == before.owners.row(id)
+    } else if after.carts.row(id) is not none {
+      command is :combine(..) and is_owner(after, sender, id)
+    }
+  }
+}
+
 // The bids on a cart, earliest first, once `sender`'s command is accepted.
-pub spec fn bids_after(state: State, sender: Name, command: Command, id: CartId) -> [Bid] {
+spec fn bids_after(state: State, sender: Name, command: Command, id: CartId) -> [Bid] {
   others = bids_on(state, id).filter(bid => bid.bidder != sender)
   match command {
     :bid(cart, coins) if cart == id => others + [Bid { bidder: sender, coins }]
     :retract(cart) if cart == id => others
     else => bids_on(state, id)
+  }
+}
+
+pub spec fn has_right_bids(before: State, after: State, sender: Name, command: Command) -> Bool {
+  every id: CartId {
+    bids_on(after, id) == bids_after(before, sender, command, id)
+  }
+}
+
+pub spec fn has_same_sale_terms(before: State, after: State) -> Bool {
+  every id: CartId {
+    after.auctions.row(id)?.closes == before.auctions.row(id)?.closes
+      and after.auctions.row(id)?.reserve == before.auctions.row(id)?.reserve
+  }
+}
+
+// ## Clues
+
+// True if each cart that's left is just as it was, unless the command pays for a clue about it.
+pub spec fn has_no_unpaid_clues(before: State, after: State, command: Command) -> Bool {
+  every id: CartId {
+    spec is_paid_for = command is :pack(cart, _) | :buy(cart, _, _) and cart == id
+    if before.carts.row(id) is some(was) and after.carts.row(id) is some(kept) {
+      is_paid_for or identical(kept, was)
+    }
   }
 }
 
