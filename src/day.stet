@@ -25,19 +25,17 @@ table CartSize | smallest: Int {
   wagon        | 160
 }
 
+// True if `advance` has anything to do. The clock calls `advance` only then, so each of its steps
+// needs a line here that asks what the step itself asks, or that step would wait for another.
 pub fn has_work(state: State, now: Moment, pace: Duration) -> Bool {
-  for ahead, auction in state.auctions.all().values() {
-    if not auction.is_open(now) or auction.closes > latest_close(now, pace, ahead) { return true }
-  }
-
-  state.auctions.size() < carts_on_sale
-    or state.open_orders(now).size < orders_wanted
-    or state.orders.all().values().any(order => order.closes > now + pace * longest_order)
+  not ended_auctions(state, now).is_empty()
+    or has_distant_auction(state, now, pace)
+    or needs_cart(state)
+    or not ended_orders(state, now).is_empty()
+    or not distant_orders(state, now, pace).is_empty()
+    or needs_order(state)
     or not traders.swept_after(state, now).is_empty()
 }
-
-// The latest that a cart may leave, with this many ahead of it.
-fn latest_close(now: Moment, pace: Duration, ahead: Size) -> Moment { now + pace * (ahead + 1) }
 
 // Replaces the carts and the orders whose time is up. Carts leave `pace` apart.
 pub fn advance(edit state: State, now: Moment, pace: Duration) {
@@ -76,11 +74,79 @@ pub fn advance(edit state: State, now: Moment, pace: Duration) {
   fill_market(edit state, now, pace)
 
   close_orders(edit state, now)
-  hasten_orders(edit state, now + pace * longest_order)
+  hasten_orders(edit state, now, pace)
   fill_orders(edit state, now, pace)
 
   traders.forget_future_sweeps(edit state, now)
 }
+
+// ## Carts
+
+fn ended_auctions(state: State, now: Moment) -> List<(CartId, Auction)> {
+  state.auctions.all().to_list().filter(((_, auction)) => not auction.is_open(now))
+}
+
+pub fn close_auctions(edit state: State, now: Moment) {
+  claim every name: Name {
+    ledger.purse(state, name)
+      == ledger.purse(old state, name)
+        + ledger.refunds_due((old state).auctions.entries(), now, name)
+  }
+
+  claim every id: CartId { ledger.is_settled_if_due(old state, state, now, id) }
+  claim state.keeps_keys_of(old state)
+
+  auctions = ended_auctions(state, now)
+  for done, (id, auction) in auctions {
+    invariant every name: Name {
+      ledger.purse(state, name)
+        == ledger.purse(old state, name) + ledger.refunds_due(auctions[..done], now, name)
+    }
+
+    invariant every i in 0..done {
+      ledger.is_settled_if_due(old state, state, now, auctions[i].0)
+    }
+
+    invariant every other: CartId {
+      (any i in 0..done { auctions[i].0 == other }) or ledger.is_untouched(old state, state, other)
+    }
+
+    bidding.settle(edit state, id, auction)
+  }
+}
+
+// The latest that a cart may leave, with this many ahead of it.
+fn latest_auction_end(now: Moment, pace: Duration, ahead: Size) -> Moment {
+  now + pace * (ahead + 1)
+}
+
+fn has_distant_auction(state: State, now: Moment, pace: Duration) -> Bool {
+  for ahead, auction in state.auctions.all().values() {
+    if auction.closes > latest_auction_end(now, pace, ahead) { return true }
+  }
+
+  false
+}
+
+// A deadline that was set by a fast clock or a slower pace would hold up the market until it came.
+fn hasten_auctions(edit state: State, now: Moment, pace: Duration) {
+  require pace > 0s
+  proved require every (_, auction) in state.auctions.entries() { now < auction.closes }
+  claim every id: CartId { ledger.has_kept_place(old state, state, now, pace, id) }
+
+  line = state.auctions.all().keys()
+  for ahead, id in line {
+    invariant every i in 0..ahead { ledger.has_kept_place(old state, state, now, pace, line[i]) }
+    invariant every other: CartId {
+      (any i in 0..ahead { line[i] == other }) or ledger.is_untouched(old state, state, other)
+    }
+
+    proof place_is_position(old state, now, ahead)
+    _ = state.auctions.update(id, auction => auction.close_by(latest_auction_end(now, pace, ahead)))
+  }
+}
+
+fn needs_cart(state: State) -> Bool { state.auctions.size() < carts_on_sale }
 
 fn fill_market(edit state: State, now: Moment, pace: Duration) {
   claim state.last_cart_id >= (old state).last_cart_id
@@ -92,17 +158,9 @@ fn fill_market(edit state: State, now: Moment, pace: Duration) {
         and cart.origin is :farm)
   }
 
-  while state.auctions.size() < carts_on_sale {
+  while needs_cart(state) {
     last = state.auctions.all().values().map(auction => auction.closes).max() else now
     roll_in(edit state, random_cart(state.new_cart_id()), last + pace)
-  }
-}
-
-fn fill_orders(edit state: State, now: Moment, pace: Duration) {
-  while state.orders.size() < orders_wanted {
-    idle = Caterer.all.filter(caterer => not state.orders.has(caterer.name))
-    closes = now + pace * (shortest_order + Random.below(longest_order - shortest_order + 1))
-    place_order(edit state, Order { caterer: idle[Random.below(idle.size)], closes })
   }
 }
 
@@ -128,50 +186,38 @@ pub fn roll_in(edit state: State, cart: Cart, closes: Moment) {
   state.news.announce("Cart {cart.id} rolls in, with {cart.fewest} to {cart.most} eggs.")
 }
 
-pub fn close_auctions(edit state: State, now: Moment) {
-  claim every name: Name {
-    ledger.purse(state, name)
-      == ledger.purse(old state, name)
-        + ledger.refunds_due((old state).auctions.entries(), now, name)
-  }
+// ## Orders
 
-  claim every id: CartId { ledger.is_settled_if_due(old state, state, now, id) }
-  claim state.keeps_keys_of(old state)
+fn ended_orders(state: State, now: Moment) -> List<(Text, Order)> {
+  state.orders.all().to_list().filter(((_, order)) => not order.is_open(now))
+}
 
-  auctions = state.auctions.all().to_list()
-  for done, (id, auction) in auctions {
-    invariant every name: Name {
-      ledger.purse(state, name)
-        == ledger.purse(old state, name) + ledger.refunds_due(auctions[..done], now, name)
-    }
-
-    invariant every i in 0..done {
-      ledger.is_settled_if_due(old state, state, now, auctions[i].0)
-    }
-
-    invariant every other: CartId {
-      (any i in 0..done { auctions[i].0 == other }) or ledger.is_untouched(old state, state, other)
-    }
-
-    if not auction.is_open(now) { bidding.settle(edit state, id, auction) }
+fn close_orders(edit state: State, now: Moment) {
+  for (name, _) in ended_orders(state, now) {
+    state.orders.remove(name)
+    state.news.announce("The {name} gives up waiting.")
   }
 }
 
-// A deadline that was set by a fast clock or a slower pace would hold up the market until it came.
-fn hasten_auctions(edit state: State, now: Moment, pace: Duration) {
-  require pace > 0s
-  proved require every (_, auction) in state.auctions.entries() { now < auction.closes }
-  claim every id: CartId { ledger.has_kept_place(old state, state, now, pace, id) }
+fn latest_order_end(now: Moment, pace: Duration) -> Moment { now + pace * longest_order }
 
-  line = state.auctions.all().keys()
-  for ahead, id in line {
-    invariant every i in 0..ahead { ledger.has_kept_place(old state, state, now, pace, line[i]) }
-    invariant every other: CartId {
-      (any i in 0..ahead { line[i] == other }) or ledger.is_untouched(old state, state, other)
-    }
+fn distant_orders(state: State, now: Moment, pace: Duration) -> List<(Text, Order)> {
+  state.orders.all().to_list().filter(((_, order)) => order.closes > latest_order_end(now, pace))
+}
 
-    proof place_is_position(old state, now, ahead)
-    _ = state.auctions.update(id, auction => auction.close_by(latest_close(now, pace, ahead)))
+fn hasten_orders(edit state: State, now: Moment, pace: Duration) {
+  for (name, order) in distant_orders(state, now, pace) {
+    state.orders.put(name, Order { ..order, closes: latest_order_end(now, pace) })
+  }
+}
+
+fn needs_order(state: State) -> Bool { state.orders.size() < orders_wanted }
+
+fn fill_orders(edit state: State, now: Moment, pace: Duration) {
+  while needs_order(state) {
+    idle = Caterer.all.filter(caterer => not state.orders.has(caterer.name))
+    closes = now + pace * (shortest_order + Random.below(longest_order - shortest_order + 1))
+    place_order(edit state, Order { caterer: idle[Random.below(idle.size)], closes })
   }
 }
 
@@ -181,18 +227,4 @@ pub fn place_order(edit state: State, order: Order) {
   state.news.announce(
     "The {caterer.name} wants full trays of {caterer.tray}, at {caterer.price} coins an egg."
   )
-}
-
-fn close_orders(edit state: State, now: Moment) {
-  for (name, order) in state.orders.all().to_list() {
-    if order.is_open(now) { continue }
-    state.orders.remove(name)
-    state.news.announce("The {name} gives up waiting.")
-  }
-}
-
-fn hasten_orders(edit state: State, latest: Moment) {
-  for (name, order) in state.orders.all().to_list() {
-    if order.closes > latest { state.orders.put(name, Order { ..order, closes: latest }) }
-  }
 }

@@ -71,16 +71,18 @@ pub fn add_score(edit state: State, name: Name, eggs: Int) {
   update(edit state, name, trader => { trader.score += eggs })
 }
 
+// A sweep in the future was made before the clock was set back, so its wait is over. The trader may
+// ask before `forget_future_sweeps` has cleared it, since that runs at most once a second.
+fn is_too_soon(last_swept: Moment, now: Moment) -> Bool {
+  last_swept <= now < last_swept + time_between_sweeps
+}
+
 // Gives a ruined trader a way back into the game.
 pub fn sweep(edit state: State, now: Moment, name: Name) -> Text {
   Trader { coins, last_swept, .. } = account(state, name)
   has_stake = state.held_for_bids(name) > 0 or not state.carts_of(name).is_empty()
   if has_stake or coins >= fresh_start_coins { fail Refusal.not_ruined }
-
-  // A sweep that seems to be in the future was made before the clock was set back.
-  if last_swept is some(last) and last <= now < last + time_between_sweeps {
-    fail Refusal.swept_lately
-  }
+  if last_swept is some(last) and is_too_soon(last, now) { fail Refusal.swept_lately }
 
   wage = fresh_start_coins - coins
   earn_from_town(edit state, name, wage)
@@ -92,7 +94,8 @@ pub fn swept_after(state: State, time: Moment) -> List<Name> {
   state.traders.all_by(it => it.last_swept).after(time).keys()
 }
 
-// Once the clock is set back to before a sweep, its wait mustn't return as the clock catches up.
+// `is_too_soon` ignores a sweep only while it's in the future. Without this, its wait would return
+// as the clock caught up.
 pub fn forget_future_sweeps(edit state: State, now: Moment) {
   for name in swept_after(state, now) {
     update(edit state, name, trader => { trader.last_swept = none })
