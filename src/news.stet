@@ -31,7 +31,12 @@ pub fn News.new() -> News { News {} }
 
 pub fn News.latest(self) -> Int { @notices.all().reversed().limit(1).keys().first() else 0 }
 
-pub fn News.announce(edit self, text: Str) { @add(Notice { to: none, text }) }
+pub fn News.announce(edit self, text: Str) {
+  @add(Notice { to: none, text })
+
+  // Public notices count for everyone, so once one is dropped, nobody can hear any that's older.
+  if @trim(everyone) is some(dropped) { @clear_before(dropped) }
+}
 
 // The news as it would be after one more announcement. This is for claims.
 pub fn News.followed_by(self, text: Str) -> News {
@@ -40,19 +45,24 @@ pub fn News.followed_by(self, text: Str) -> News {
   news
 }
 
-pub fn News.tell(edit self, name: Name, text: Str) { @add(Notice { to: name, text }) }
+pub fn News.tell(edit self, name: Name, text: Str) {
+  @add(Notice { to: name, text })
+  _ = @trim(name)
+}
 
-fn News.add(edit self, notice: Notice) {
-  audience = notice.audience()
-  @notices.insert(@latest() + 1, notice)
-  if @notices.count_by(it => it.audience, audience) <= kept_notices { return }
+fn News.add(edit self, notice: Notice) { @notices.insert(@latest() + 1, notice) }
+
+// If the audience has more notices than are kept, this drops its oldest and returns that number.
+fn News.trim(edit self, audience: Str) -> Int? {
+  if @notices.count_by(it => it.audience, audience) <= kept_notices { return none }
   oldest = @notices.all_with_key(it => it.audience, audience).limit(1).keys()[0]
   @notices.remove(oldest)
+  oldest
+}
 
-  // Public notices count for everyone, so nobody can still hear a private one that's older.
-  if notice.to is none {
-    _ = @notices.remove_range(:before(oldest), max_cleared_at_once)
-  }
+// Removes earlier notices, whoever they're for. If there are very many, later calls finish the job.
+fn News.clear_before(edit self, number: Int) {
+  _ = @notices.remove_range(:before(number), max_cleared_at_once)
 }
 
 // Returns the lines for a trader who has heard every notice up to the number `heard`.
