@@ -49,9 +49,7 @@ pub fn Game.set_purse(edit self, name: Name, coins: Coins) {
 }
 
 // Uses up numbers, so that the next cart gets this one.
-pub fn Game.skip_to_cart(edit self, id: CartId) {
-  @state.use_cart_ids(Size(id - 1 - @state.last_cart_id))
-}
+pub fn Game.skip_to_cart(edit self, id: CartId) { @state.use_cart_ids_through(id - 1) }
 
 pub fn Game.roll_in(
   edit self,

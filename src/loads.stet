@@ -30,13 +30,25 @@ pub fn refuse_repeats(ids: CartIds) {
 
   for at, id in ids {
     if ids[..at].has(id) {
+      // With just two carts it's plain which is repeated. In a longer list, the trader is told.
       fail if ids.size == 2 { Refusal.same_cart } else { Refusal.repeated_cart(id) }
     }
   }
 }
 
-// Returns the cart that these would make if they were combined now, whoever owns them. Each step
-// takes the next number.
+// One step in making a load. Two carts are tipped together, and the result gets the number `made`.
+pub data Step { first: CartId, second: CartId, made: CartId }
+
+// The carts are tipped together two at a time, from the left. Each step takes the next number after
+// `last_id`.
+pub fn steps(ids: CartIds, last_id: CartId) -> List<Step> {
+  List.filled_by(ids.size - 1, done => {
+    first = if done == 0 { ids[0] } else { last_id + done }
+    Step { first, second: ids[done + 1], made: last_id + done + 1 }
+  })
+}
+
+// Returns the cart that these would make if they were combined now, whoever owns them.
 pub fn combined(state: State, ids: CartIds) -> Cart {
   claim if any id in ids { state.carts.row(id) is none } {
     fails Refusal.no_such_cart
@@ -48,11 +60,10 @@ pub fn combined(state: State, ids: CartIds) -> Cart {
 
   if not ids.all(id => state.carts.has(id)) { fail Refusal.no_such_cart }
   var load = state.cart(ids[0])
-  for step in 1..ids.size {
-    invariant is_load_of(state, load, ids[..step])
+  for done, step in steps(ids, state.last_cart_id) {
+    invariant is_load_of(state, load, ids[..done + 1])
 
-    load = cart.combine(state.last_cart_id + step, load, state.cart(ids[step]))
-      else fail Refusal.load_too_large
+    load = cart.combine(step.made, load, state.cart(step.second)) else fail Refusal.load_too_large
   }
 
   load

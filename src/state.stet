@@ -124,7 +124,12 @@ pub fn State.new_cart_id(edit self) -> CartId {
   @last_cart_id
 }
 
-pub fn State.use_cart_ids(edit self, count: Size) { @last_cart_id += count }
+// Marks every number up to this one as given out.
+pub fn State.use_cart_ids_through(edit self, id: CartId) {
+  require id >= @last_cart_id
+
+  @last_cart_id = id
+}
 
 pub fn State.cart(self, id: CartId) -> Cart {
   @carts.get(id) else panic("a cart that's on sale or owned is in the table")

@@ -13,7 +13,7 @@ import ./wording
 fn owns(state: State, name: Name, id: CartId) -> Bool { state.owners.get(id)?.name == name }
 
 fn why_not_owned(state: State, id: CartId) -> Refusal {
-  if state.owners.has(id) or state.carts.has(id) { :not_yours } else { :no_such_cart }
+  if state.carts.has(id) { :not_yours } else { :no_such_cart }
 }
 
 fn take_own_cart(edit state: State, name: Name, id: CartId) -> Cart {
@@ -29,18 +29,20 @@ pub fn combine(edit state: State, name: Name, ids: CartIds) -> Text {
   loads.refuse_repeats(ids)
   if ids.first_where(id => not owns(state, name, id)) is some(id) { fail why_not_owned(state, id) }
   load = loads.combined(state, ids)
-  announce_steps(edit state.news, name, ids, state.last_cart_id)
-  state.use_cart_ids(ids.size - 1)
+  steps = loads.steps(ids, state.last_cart_id)
+
+  // The load and its steps are numbered from the market as it was, so nothing changes until here.
+  announce_steps(edit state.news, name, steps)
+  state.use_cart_ids_through(load.id)
   remove_carts(edit state, ids)
   state.carts.insert(load.id, load)
   state.owners.insert(load.id, Owner { name })
   "{wording.possible_totals(load, name)}OK They're now cart {load.id}."
 }
 
-fn announce_steps(edit news: News, name: Name, ids: CartIds, last_id: CartId) {
-  for step in 1..ids.size {
-    first = if step == 1 { ids[0] } else { last_id + step - 1 }
-    news.announce("{name} tips carts {first} and {ids[step]} together, as cart {last_id + step}.")
+fn announce_steps(edit news: News, name: Name, steps: [loads.Step]) {
+  for step in steps {
+    news.announce("{name} tips carts {step.first} and {step.second} together, as cart {step.made}.")
   }
 }
 
