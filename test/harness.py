@@ -40,7 +40,8 @@ class Server:
 
 class Trader:
     def __init__(self, first_line):
-        self.file = socket.create_connection(("127.0.0.1", PORT), timeout=60).makefile("rw")
+        self.connection = socket.create_connection(("127.0.0.1", PORT), timeout=60)
+        self.file = self.connection.makefile()  # Writing to this would drop what it has read ahead.
         self.news = []
         self.reply()
         self.login = self.ask(first_line)[0].partition("way back in: ")[2]
@@ -53,9 +54,11 @@ class Trader:
             (self.news if line.startswith("* ") else lines).append(line.rstrip("\n"))
         return lines
 
+    def send(self, lines):
+        self.connection.sendall("".join(f"{line}\n" for line in lines).encode())
+
     def attempt(self, line):
-        self.file.write(line + "\n")
-        self.file.flush()
+        self.send([line])
         return self.reply()
 
     def ask(self, line):

@@ -49,8 +49,7 @@ def rush(size):
 
         began = time.time()
         for buyer in buyers:
-            buyer.file.write("".join(f"buy {clue} 1\n" for clue in clues))
-            buyer.file.flush()
+            buyer.send(f"buy {clue} 1" for clue in clues)
         ann.ask("offer 1 2 1")
         for buyer in buyers:
             assert all(buyer.reply()[-1].startswith("OK") for _ in clues)
