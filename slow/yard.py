@@ -48,7 +48,8 @@ def fullest_yards(data):
         ann = Trader(login)
         wait_for_orders(ann)
         bid_on_all(ann, lambda cart: solve(ann, cart))
-        assert [row["WHEN"] for row in compare_plan(ann, "49 carts and 5 on sale")].count("now") == 4
+        rows = compare_plan(ann, "49 carts and 5 on sale")
+        assert [row["WHEN"] for row in rows].count("now") == 4
 
         server.crash_and_restart(pace=1)
         ann = Trader(login)
